@@ -1,0 +1,39 @@
+// The services that we offer, and our answers for each.
+import ./lines { Problem }
+
+pub type AnswerId = index of Services.answers
+
+pub type Services {
+  pub readonly answers: List<List<u8>>,
+  by_service: Map<List<u8>, List<AnswerId>>,
+}
+
+// Returns the service that an answer is for, or none if it isn't of the form SERVICE=DETAILS.
+pub fn service_of(answer: [u8]) -> [u8]? {
+  (service, details) = answer.cut('=')
+  if service.is_empty() or (try details).is_empty() { none } else { service }
+}
+
+// Reads a services file, which has one answer on each line.
+pub fn Services.parse(input: [u8]) -> Services {
+  var services = Services { answers: [], by_service: Map() }, seen = Set<List<u8>>()
+  lines.each(input, answer => {
+    if answer.words().count() > 1 { fail Problem.bad_answer }
+    service = service_of(answer) else fail Problem.bad_answer
+    if seen.add(answer) {
+      services.answers.push(answer)
+      id = AnswerId.at(services.answers, services.answers.size - 1)
+      services.by_service.get_or_insert(service, []).push(id)
+    }
+  })
+
+  services
+}
+
+// Returns our answers to a query, in the file's order. It's empty for a service that we don't
+// offer.
+pub fn Services.answers_for(self, service: [u8]) -> [AnswerId] {
+  from self
+
+  @by_service.get(service) else []
+}
