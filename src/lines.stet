@@ -16,13 +16,25 @@ BadLine is Shown {
 
 const byte_order_mark: [u8] = [0xef, 0xbb, 0xbf]
 
-// Passes each line to `handle`, trimmed, apart from blank lines and those that begin with #.
-pub inline fn each(input: [u8], handle: fn([u8]) fails Problem) {
-  var number = 0
-  for whole in (input.strip_prefix(byte_order_mark) else input).split('\n') {
-    number += 1
-    line = whole.trim()
-    if line.is_empty() or line[0] == '#' { continue }
-    handle(line) catch problem { fail BadLine { number, problem } }
+pub data Line { number: Int, text: [u8] }
+
+pub fn Line.bad(self, problem: Problem) -> BadLine { BadLine { number: @number, problem } }
+
+// Goes through the lines, trimmed, apart from blank ones and those that begin with #.
+pub type Lines { rest: [u8]?, number: Int = 0 }
+
+pub fn of(input: [u8]) -> Lines {
+  Lines { rest: input.strip_prefix(byte_order_mark) else input }
+}
+
+pub Lines is Iterator {
+  fn next(edit self) -> Line? {
+    loop {
+      (whole, rest) = (try @rest).cut('\n')
+      @rest = rest
+      @number += 1
+      text = whole.trim()
+      if not text.is_empty() and text[0] != '#' { return Line { number: @number, text } }
+    }
   }
 }

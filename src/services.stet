@@ -1,5 +1,5 @@
 // The services that we offer, and our answers for each.
-import ./lines { Problem }
+import ./lines
 
 pub type AnswerId = index of Services.answers
 
@@ -17,15 +17,16 @@ pub fn service_of(answer: [u8]) -> [u8]? {
 // Reads a services file, which has one answer on each line.
 pub fn Services.parse(input: [u8]) -> Services {
   var services = Services { answers: [], by_service: Map() }, seen = Set<List<u8>>()
-  lines.each(input, answer => {
-    if answer.words().count() > 1 { fail Problem.bad_answer }
-    service = service_of(answer) else fail Problem.bad_answer
+  for line in lines.of(input) {
+    answer = line.text
+    if answer.words().count() > 1 { fail line.bad(:bad_answer) }
+    service = service_of(answer) else fail line.bad(:bad_answer)
     if seen.add(answer) {
       services.answers.push(answer)
       id = AnswerId.at(services.answers, services.answers.size - 1)
       services.by_service.get_or_insert(service, []).push(id)
     }
-  })
+  }
 
   services
 }

@@ -1,0 +1,47 @@
+// A recorded log of the queries and answers that were seen on each interface.
+import ./bucket { Millis }
+import ./lines { Line }
+import ./services { AnswerId, Services }
+
+// Interfaces are numbered in the order that the log first names them.
+pub type InterfaceId = Size
+
+// A query is kept as our answers to it, so that timing a replay doesn't time looking those up.
+pub type Message = query([AnswerId]) | answer([u8])
+
+pub data Event { time: Millis, interface: InterfaceId, message: Message }
+
+// The events are in order of time. They borrow from the log's bytes and from the services.
+pub type Log { pub readonly interfaces: List<List<u8>>, pub readonly events: List<Event> }
+
+pub fn Log.parse(input: [u8], offered: Services) -> Log {
+  var ids = Map<List<u8>, InterfaceId>(), events = List<Event>()
+  for line in lines.of(input) {
+    var words = line.text.words()
+    digits = words.next() else fail line.bad(:bad_fields)
+    name = words.next() else fail line.bad(:bad_fields)
+    kind = words.next() else fail line.bad(:bad_fields)
+    subject = words.next() else fail line.bad(:bad_fields)
+    if words.next() is not none { fail line.bad(:bad_fields) }
+
+    time = digits.parse_digits(10) else fail line.bad(:bad_time)
+    if events.last() is some(previous) and time < previous.time { fail line.bad(:out_of_order) }
+    message = parse_message(line, kind, subject, offered)
+    next_id = ids.size
+    events.push(Event { time, interface: ids.get_or_insert(name, next_id), message })
+  }
+
+  Log { interfaces: ids.keys(), events }
+}
+
+fn parse_message(line: Line, kind: [u8], subject: [u8], offered: Services) -> Message {
+  if kind == "query" {
+    if subject.has('=') { fail line.bad(:bad_query) }
+    :query(offered.answers_for(subject))
+  } else if kind == "answer" {
+    if services.service_of(subject) is none { fail line.bad(:bad_answer) }
+    :answer(subject)
+  } else {
+    fail line.bad(:bad_fields)
+  }
+}

@@ -1,0 +1,44 @@
+import ./lines { BadLine, Problem }
+
+// Describes each event. A query is shown as the number of answers that we have for it.
+fn events(input: [u8]) -> List<Text> {
+  offered = Services.parse("print=a\nprint=b")
+  log = Log.parse(input, offered)
+  log.events.map(event => {
+    message = match event.message {
+      :query(ours) => "{ours.size} of ours"
+      :answer(heard) => heard.utf8_lossy()
+    }
+
+    "{event.time} {log.interfaces[event.interface].utf8_lossy()}#{event.interface} {message}"
+  })
+}
+
+test "queries and answers on two interfaces" {
+  expect events("# start\n0 wlan0 query print\r\n0\teth0  answer print=c\n\n7 wlan0 query scan")
+    == ["0 wlan0#0 2 of ours", "0 eth0#1 print=c", "7 wlan0#0 0 of ours"]
+  expect events("").is_empty()
+}
+
+test "another host's answer needn't be UTF-8" {
+  expect events(concat(["1 eth0 answer print=", [0xff]])).size == 1
+}
+
+test "the latest time" {
+  expect events("9223372036854775807 e answer a=b") == ["9223372036854775807 e#0 a=b"]
+}
+
+test "a bad line is refused, with its number" {
+  (line, problem) = each(
+    ("5 eth0 query", Problem.bad_fields),
+    ("5 eth0 answer print=a b", Problem.bad_fields),
+    ("5 eth0 reply print=a", Problem.bad_fields),
+    ("-5 eth0 query print", Problem.bad_time),
+    ("5.5 eth0 query print", Problem.bad_time),
+    ("9223372036854775808 eth0 query print", Problem.bad_time),
+    ("4 wlan0 query print", Problem.out_of_order),
+    ("5 eth0 query print=a", Problem.bad_query),
+    ("5 eth0 answer print", Problem.bad_answer),
+  )
+  expect events("5 eth0 query scan\n\n{line}") fails BadLine { number: 3, problem }
+}
