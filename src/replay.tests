@@ -1,0 +1,59 @@
+import ./outbox { OutOfTime }
+import ./report
+import ./sorted_list { SortedList }
+
+const our_answers = ["print=a", "print=b", "scan=a"]
+
+fn replayed(input: Str, settings: Settings) -> List<Text> {
+  offered = Services.parse(our_answers.join("\n"))
+  log = Log.parse(input, offered)
+  schedule = run(log, offered, settings, SortedList.new(settings.window_ms))
+  var lines = List<Text>()
+  report.each_line(schedule, log, offered, line => lines.push(line.trim_end().utf8_lossy()))
+  lines
+}
+
+const slow = Settings { rate: Rate { capacity: 1, refill_ms: 100 }, window_ms: 50 }
+
+test "an empty log, or one with nothing for us, sends nothing" {
+  expect replayed(each("", "0 e query fax\n1 e answer print=a"), slow).is_empty()
+}
+
+test "each interface has a bucket of its own" {
+  expect replayed("0 w query print\n0 e query print", slow) == [
+    "0 w sent print=a asked 0",
+    "0 e sent print=a asked 0",
+    "100 w sent print=b asked 0",
+    "100 e sent print=b asked 0",
+  ]
+}
+
+test "an answer heard before the query cancels ours only within the window" {
+  expect replayed("0 e answer scan=a\n50 e query scan\n51 e query scan", slow)
+    == ["50 e canceled scan=a asked 50 heard 0", "51 e sent scan=a asked 51"]
+}
+
+test "an answer heard while ours waits cancels it only within the window" {
+  expect replayed("0 e query print\n50 e answer print=b", slow)[1]
+    == "100 e canceled print=b asked 0 heard 50"
+  expect replayed("0 e query print\n49 e answer print=b", slow)[1] == "100 e sent print=b asked 0"
+}
+
+test "an answer heard in the same millisecond cancels ours, and one heard later is too late" {
+  expect replayed("7 e query scan\n7 e answer scan=a", slow)
+    == ["7 e canceled scan=a asked 7 heard 7"]
+  expect replayed("7 e query scan\n8 e answer scan=a", slow) == ["7 e sent scan=a asked 7"]
+}
+
+test "a similar answer, or one on another interface, cancels nothing" {
+  heard = each("w answer scan=a", "e answer scan=A", "e answer scan=aa", "e answer print=a")
+  expect replayed("0 {heard}\n0 e query scan", slow) == ["0 e sent scan=a asked 0"]
+}
+
+test "the latest time can be used, but not passed" {
+  end = Int.max_value()
+  expect replayed("{end} e query scan", slow) == ["{end} e sent scan=a asked {end}"]
+  expect replayed("{end} e query print", slow) fails OutOfTime {}
+  expect replayed("0 e answer scan=a\n{end} e query scan", Settings { ..slow, window_ms: end })
+    == ["{end} e canceled scan=a asked {end} heard 0"]
+}

@@ -1,0 +1,30 @@
+// Writes a schedule as text, a line for each decision.
+import ./log { Log }
+import ./replay { Schedule }
+import ./services { Services }
+
+// Passes each line to `write`, with its newline.
+pub fn each_line<E>(schedule: Schedule, log: Log, offered: Services, write: fn([u8]) fails E) {
+  var line = List<u8>()
+  for (interface, decision) in schedule {
+    line.clear()
+    line.extend_number(decision.time, 10)
+    line.push(' ')
+    line.extend(log.interfaces[interface])
+    line.extend(match decision.outcome {
+      :sent => " sent "
+      :canceled(_) => " canceled "
+    })
+
+    line.extend(offered.answers[decision.answer])
+    line.extend(" asked ")
+    line.extend_number(decision.asked_at, 10)
+    if decision.outcome is :canceled(heard_at) {
+      line.extend(" heard ")
+      line.extend_number(heard_at, 10)
+    }
+
+    line.push('\n')
+    write(line)
+  }
+}
