@@ -28,3 +28,8 @@ pub fn each_line<E>(schedule: Schedule, log: Log, offered: Services, write: fn([
     write(line)
   }
 }
+
+pub fn totals(schedule: Schedule) -> Text {
+  sent = schedule.count(((_, decision)) => decision.outcome is :sent)
+  "{sent} sent, {schedule.size - sent} canceled"
+}
