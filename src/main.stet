@@ -4,12 +4,12 @@
 import cli
 import io
 import ./bucket { Millis, Positive, Rate }
+import ./hash_table
 import ./log { Log }
 import ./outbox { OutOfTime }
-import ./replay { Settings }
+import ./replay { Design, Settings }
 import ./report
 import ./services { Services }
-import ./sorted_list { SortedList }
 
 // Replays a log of queries and answers, and reports what we would have announced.
 data Options {
@@ -20,9 +20,15 @@ data Options {
 }
 
 type Command =
-  | replay(services: cli.File, log: cli.FileOrDash)  // list what's sent or canceled, and when
+  // list what's sent or canceled, and when
+  | replay(services: cli.File, log: cli.FileOrDash, Replay)
+
+data Replay {
+  set: Design = :hash,  // the suppression set's design
+}
 
 Options is cli.Cli { command as "COMMAND" }
+Replay is cli.Cli { set as "--set" }
 
 // Each holds the message for the user.
 type Failure = bad_input(LogLine) | read_failed(LogLine) | write_failed(LogLine)
@@ -33,7 +39,7 @@ fn run(options: Options) {
     window_ms: options.window_ms,
   }
 
-  :replay(services_file, log_file) = options.command
+  :replay(services_file, log_file, chosen) = options.command
   services_bytes = read_all(services_file.path())
   offered = Services.parse(services_bytes) catch e {
     fail Failure.bad_input("{services_file}: {e}")
@@ -41,7 +47,7 @@ fn run(options: Options) {
 
   log_bytes = read_all(log_file.path())
   log = Log.parse(log_bytes, offered) catch e { fail Failure.bad_input("{log_file}: {e}") }
-  print_schedule(log, offered, settings) catch e {
+  print_schedule(log, offered, settings, chosen.set) catch e {
     match e {
       OutOfTime(late) => fail Failure.bad_input("{late}")
       io.Error(lost) => fail Failure.write_failed("the output is incomplete: {lost}")
@@ -54,8 +60,8 @@ fn read_all(path: Path?) -> List<u8> {
   io.reader_or_stdin(path).read_all() catch e { fail Failure.read_failed("{e}") }
 }
 
-fn print_schedule(log: Log, offered: Services, settings: Settings) {
-  schedule = replay.run(log, offered, settings, SortedList.new(settings.window_ms))
+fn print_schedule(log: Log, offered: Services, settings: Settings, design: Design) {
+  schedule = replay.run(log, offered, settings, design, hash_table.random_key())
   io.with_stdout(write => report.each_line(schedule, log, offered, write))
   io.print_error(report.totals(schedule))
 }

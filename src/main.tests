@@ -10,8 +10,9 @@ fn with_tool(scene: fn()) {
 }
 
 test "the README's example" with scenarios {
+  set = each("", " --set hash", " --set sorted")
   with_tool(() => {
-    expect run_command("replay ours office --capacity 1") == CommandResult {
+    expect run_command("replay ours office --capacity 1{set}") == CommandResult {
       stdout: """
         0 eth0 sent print=desk-7:631 asked 0
         60 wlan0 sent print=desk-7:631 asked 60

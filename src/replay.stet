@@ -1,8 +1,10 @@
 // Replays a log, and lists what we would have sent or canceled on each interface.
 import ./bucket { Millis, Rate }
+import ./hash_table { HashTable, SecretKey }
 import ./log { Event, InterfaceId, Log }
 import ./outbox { Decision, Outbox }
 import ./services { AnswerId, Services }
+import ./sorted_list { SortedList }
 import ./suppression { Heard, SuppressionSet }
 
 pub data Settings { rate: Rate, window_ms: Millis }
@@ -10,8 +12,23 @@ pub data Settings { rate: Rate, window_ms: Millis }
 // In order of time, and then of interface.
 pub type Schedule = List<(InterfaceId, Decision)>
 
-// `set` has to be empty, and made for the same window.
+pub type Design = hash | sorted
+
+// Only the hash table uses `key`, and no decision depends on it.
 pub fn run(
+  log: Log,
+  offered: Services,
+  settings: Settings,
+  design: Design,
+  key: SecretKey,
+) -> Schedule {
+  match design {
+    :hash => run_with(log, offered, settings, HashTable.new(settings.window_ms, key))
+    :sorted => run_with(log, offered, settings, SortedList.new(settings.window_ms))
+  }
+}
+
+fn run_with(
   log: Log,
   offered: Services,
   settings: Settings,

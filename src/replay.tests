@@ -1,13 +1,15 @@
 import ./outbox { OutOfTime }
 import ./report
-import ./sorted_list { SortedList }
 
 const our_answers = ["print=a", "print=b", "scan=a"]
 
+// Returns the report's lines, which have to be the same with either design.
 fn replayed(input: Str, settings: Settings) -> List<Text> {
   offered = Services.parse(our_answers.join("\n"))
   log = Log.parse(input, offered)
-  schedule = run(log, offered, settings, SortedList.new(settings.window_ms))
+  schedule = run(log, offered, settings, :hash, [7; 16])
+  expect run(log, offered, settings, :sorted, [7; 16]) == schedule
+
   var lines = List<Text>()
   report.each_line(schedule, log, offered, line => lines.push(line.trim_end().utf8_lossy()))
   lines
