@@ -1,11 +1,13 @@
 // These tests run the real main on a simulated machine.
 import server/scenarios { CommandResult, run_command, start_command }
+import ./model { Line, Row, Rules, our_answers }
 
 const example_services: [u8] = embed "../examples/services.txt"
 const example_log: [u8] = embed "../examples/office.txt"
 
 fn with_tool(scene: fn()) {
-  files = [("ours", example_services), ("office", example_log)]
+  our_list = our_answers.join("\n")
+  files = [("ours", example_services), ("office", example_log), ("model", our_list.bytes)]
   scenarios.run(main, autostart: false, files: files, scene)
 }
 
@@ -69,5 +71,110 @@ test "a reader that goes away ends the tool with 141" with scenarios {
     process = start_command("replay ours office")
     process.close_output()
     expect process.wait_for_exit(1m) == 141
+  })
+}
+
+// Runs the real command on a generated log, and reads its output back.
+fn replayed(log: [Line], rules: Rules, set: Str) -> List<Row> {
+  input = log.map(line => {
+    "{line.time} {line.interface} {if line.is_query { "query" } else { "answer" }} {line.subject}"
+  })
+
+  options =
+    "--capacity {rules.capacity} --refill-ms {rules.refill_ms} --window-ms {rules.window_ms}"
+  result = run_command("replay model - --set {set} {options}", input: input.join("\n"))
+  expect result.exit_code == 0
+  result.stdout.lines().map(parse_row)
+}
+
+fn parse_row(text: Str) -> Row {
+  words = text.split(' ').list()
+  heard: Int? = match words {
+    [_, _, "sent", _, "asked", _] => none
+    [_, _, "canceled", _, "asked", _, "heard", time] => number(time)
+    else => panic("not a decision: {text}")
+  }
+
+  Row {
+    time: number(words[0]),
+    interface: words[1],
+    answer: words[3],
+    asked: number(words[5]),
+    heard,
+  }
+}
+
+fn number(word: Str) -> Int { word.to_int() else panic("not a number: {word}") }
+
+type Small = Int where 1 <= it <= 30
+
+test "both designs match a model" (
+  size: u8,
+  seed: u32,
+  capacity: Small,
+  refill_ms: Small,
+  window_ms: u8,
+) with scenarios {
+  log = model.random_log(2 * Int(size), seed)
+  rules = Rules { capacity, refill_ms, window_ms }
+  expected = model.modeled(log, rules)
+  with_tool(() => {
+    expect replayed(log, rules, "hash") == expected
+    expect replayed(log, rules, "sorted") == expected
+  })
+}
+
+test "there's no flood, no echo, no needless silence and no answer unasked" (
+  size: u8,
+  seed: u32,
+  capacity: Small,
+  refill_ms: Small,
+  window_ms: u8,
+) with scenarios {
+  log = model.random_log(size, seed)
+  rules = Rules { capacity, refill_ms, window_ms }
+  with_tool(() => {
+    rows = replayed(log, rules, "hash")
+    for row in rows {
+      expect row.heard
+        == model.last_heard_in_window(log, row.interface, row.answer, row.time, rules)
+      expect log.any(line => line.time == row.asked and line.asks_for(row.interface, row.answer))
+    }
+
+    for on_interface in rows
+        .filter(row => row.heard is none)
+        .group_by(row => row.interface)
+        .values() {
+      for at, first in on_interface {
+        for before, last in on_interface[at..] {
+          expect before + 1 <= capacity + (last.time - first.time) / refill_ms
+        }
+      }
+    }
+
+    // A query waits for at most one token for each of our answers.
+    for line in log {
+      for answer in our_answers.filter(ours => line.asks_for(line.interface, ours)) {
+        expect rows.any(row => {
+          line.time <= row.time <= line.time + our_answers.size * refill_ms
+            and row.interface == line.interface
+            and row.answer == answer
+        })
+      }
+    }
+  })
+}
+
+test "a damaged log is replayed or refused, and never crashes the tool" (
+  position: u16,
+  new_byte: u8?,
+) with scenarios {
+  var input = copy example_log
+  index = Int(position) % input.size
+  if new_byte is some(byte) { input[index] = byte } else { input.truncate(index) }
+  with_tool(() => {
+    result = run_command("replay ours -", input: input)
+    expect result.exit_code == 0
+      or (result.exit_code == 1 and result.stderr.starts_with("suppressor: -: line "))
   })
 }

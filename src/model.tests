@@ -1,0 +1,90 @@
+// A slow model of the replay, and logs to try it on. It calls none of the program's code.
+import random
+
+pub data Line { time: Int, interface: Text, is_query: Bool, subject: Text }
+pub data Rules { capacity: Int, refill_ms: Int, window_ms: Int }
+
+// `heard` is none for an answer that was sent.
+pub data Row { time: Int, interface: Text, answer: Text, asked: Int, heard: Int? }
+
+pub const our_answers: List<Text> = ["print=a", "scan=a", "print=ab", "print=b"]
+
+// The log has ties, silences, and enough other answers to make both sets sweep out old ones.
+pub fn random_log(size: Int, seed: u32) -> List<Line> {
+  var rng = random.new(seed), time = 0, log = List<Line>()
+  for _ in 0..size {
+    time += if rng.below(50) == 0 { rng.below(60) } else { rng.below(2) }
+    interface = ["eth0", "eth1", "wlan0"][rng.below(3)]
+    is_query = rng.below(3) == 0
+    subject: Text = if is_query {
+      ["print", "scan", "fax"][rng.below(3)]
+    } else if rng.below(3) == 0 {
+      our_answers[rng.below(our_answers.size)]
+    } else {
+      "print={rng.below(40)}"
+    }
+
+    log.push(Line { time, interface, is_query, subject })
+  }
+
+  log
+}
+
+pub fn Line.asks_for(self, interface: Str, answer: Str) -> Bool {
+  @is_query and @interface == interface and answer.starts_with("{@subject}=")
+}
+
+pub fn last_heard_in_window(
+  log: [Line],
+  interface: Str,
+  answer: Str,
+  now: Int,
+  rules: Rules,
+) -> Int? {
+  log.last_where(line => {
+    now - rules.window_ms <= line.time <= now
+      and not line.is_query
+      and line.interface == interface
+      and line.subject == answer
+  })?.time
+}
+
+// `level` is in parts of a token, one of which drips in each millisecond.
+data Link { name: Text, level: Int, waiting: List<(Text, Int)> }
+
+// Steps through every millisecond.
+pub fn modeled(log: [Line], rules: Rules) -> List<Row> {
+  full = rules.capacity * rules.refill_ms
+  var links = List<Link>(), rows = List<Row>(), now = 0, next = 0
+  while next < log.size or links.any(link => not link.waiting.is_empty()) {
+    while log.get(next) is some(line) and line.time == now {
+      next += 1
+      if not links.any(link => link.name == line.interface) {
+        links.push(Link { name: line.interface, level: full, waiting: [] })
+      }
+
+      for edit link in links {
+        for answer in our_answers {
+          if line.asks_for(link.name, answer) and link.waiting.all(each => each.0 != answer) {
+            link.waiting.push((answer, now))
+          }
+        }
+      }
+    }
+
+    for edit link in links {
+      while link.level >= rules.refill_ms and not link.waiting.is_empty() {
+        (answer, asked) = link.waiting.remove(0)
+        heard = last_heard_in_window(log, link.name, answer, now, rules)
+        if heard is none { link.level -= rules.refill_ms }
+        rows.push(Row { time: now, interface: link.name, answer, asked, heard })
+      }
+
+      link.level = min(link.level + 1, full)
+    }
+
+    now += 1
+  }
+
+  rows
+}
