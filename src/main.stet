@@ -1,9 +1,11 @@
 // suppressor replay SERVICES LOG
+// suppressor compare SERVICES LOG
 //
 // Reads the arguments and the two files, and prints what the other modules work out.
 import cli
 import io
 import ./bucket { Millis, Positive, Rate }
+import ./compare
 import ./hash_table
 import ./log { Log }
 import ./outbox { OutOfTime }
@@ -20,8 +22,8 @@ data Options {
 }
 
 type Command =
-  // list what's sent or canceled, and when
-  | replay(services: cli.File, log: cli.FileOrDash, Replay)
+  | replay(services: cli.File, log: cli.FileOrDash, Replay)  // list what's sent or canceled
+  | compare(services: cli.File, log: cli.FileOrDash)         // time both suppression sets
 
 data Replay {
   set: Design = :hash,  // the suppression set's design
@@ -39,7 +41,10 @@ fn run(options: Options) {
     window_ms: options.window_ms,
   }
 
-  :replay(services_file, log_file, chosen) = options.command
+  (services_file, log_file) = match options.command {
+    :replay(services, log, _) | :compare(services, log) => (services, log)
+  }
+
   services_bytes = read_all(services_file.path())
   offered = Services.parse(services_bytes) catch e {
     fail Failure.bad_input("{services_file}: {e}")
@@ -47,7 +52,7 @@ fn run(options: Options) {
 
   log_bytes = read_all(log_file.path())
   log = Log.parse(log_bytes, offered) catch e { fail Failure.bad_input("{log_file}: {e}") }
-  print_schedule(log, offered, settings, chosen.set) catch e {
+  print_result(options.command, log, offered, settings) catch e {
     match e {
       OutOfTime(late) => fail Failure.bad_input("{late}")
       io.Error(lost) => fail Failure.write_failed("the output is incomplete: {lost}")
@@ -60,10 +65,16 @@ fn read_all(path: Path?) -> List<u8> {
   io.reader_or_stdin(path).read_all() catch e { fail Failure.read_failed("{e}") }
 }
 
-fn print_schedule(log: Log, offered: Services, settings: Settings, design: Design) {
-  schedule = replay.run(log, offered, settings, design, hash_table.random_key())
-  io.with_stdout(write => report.each_line(schedule, log, offered, write))
-  io.print_error(report.totals(schedule))
+fn print_result(command: Command, log: Log, offered: Services, settings: Settings) {
+  key = hash_table.random_key()
+  match command {
+    :replay(_, _, chosen) => {
+      schedule = replay.run(log, offered, settings, chosen.set, key)
+      io.with_stdout(write => report.each_line(schedule, log, offered, write))
+      io.print_error(report.totals(schedule))
+    }
+    :compare(_, _) => io.write_stdout(compare.run(log, offered, settings, key))
+  }
 }
 
 fn main() -> u8 {

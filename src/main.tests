@@ -30,6 +30,21 @@ test "the README's example" with scenarios {
   })
 }
 
+test "compare checks that the designs agree, and has a row for each" with scenarios {
+  with_tool(() => {
+    result = run_command("compare ours office --capacity 1")
+    expect result.exit_code == 0 and result.stderr == ""
+
+    lines = result.stdout.lines()
+    expect lines[0] == "5 events, and both designs agree: 6 sent, 1 canceled"
+    expect lines[2].starts_with("hash ") and lines[3].starts_with("sorted ")
+
+    // The simulated clock stands still, so the timings come with a warning.
+    expect lines[4].starts_with("Too close to the measurement overhead")
+    expect lines.size == 5 and result.stdout.ends_with("\n")
+  })
+}
+
 test "bad input exits with 1, names its file and line, and prints no schedule" with scenarios {
   with_tool(() => {
     expect run_command("replay ours -", input: "5 e query scan\n4 e query scan") == CommandResult {
