@@ -6,11 +6,13 @@ import ./suppression { Heard, SuppressionSet, is_recent }
 
 const min_sweep_size = 16
 
-// Expired entries are swept out whenever the list has doubled, which costs a constant for each add.
-pub type SortedList { window_ms: Millis, entries: List<Heard>, sweep_size: Int }
+// `order` is the sorted list. It holds positions in `entries`, so that an insertion moves 4 bytes
+// for each answer and not 32. Expired entries are swept out whenever the list has grown by a
+// quarter, which costs a constant for each add.
+pub type SortedList { window_ms: Millis, entries: List<Heard>, order: List<u32>, sweep_size: Int }
 
 pub fn SortedList.new(window_ms: Millis) -> SortedList {
-  SortedList { window_ms, entries: [], sweep_size: min_sweep_size }
+  SortedList { window_ms, entries: [], order: [], sweep_size: min_sweep_size }
 }
 
 pub SortedList is SuppressionSet {
@@ -18,27 +20,35 @@ pub SortedList is SuppressionSet {
     if @entries.size >= @sweep_size { @sweep(heard.time) }
 
     at = @position(heard.interface, heard.answer)
-    if at < @entries.size and @entries[at].is_of(heard.interface, heard.answer) {
-      @entries[at].time = heard.time
+    if @order.get(at) is some(index) and @entries[index].is_of(heard.interface, heard.answer) {
+      @entries[index].time = heard.time
     } else {
-      @entries.insert(at, heard)
+      @order.insert(at, u32(@entries.size))
+      @entries.push(heard)
     }
   }
 
   fn last_heard(self, interface: InterfaceId, answer: [u8]) -> Millis? {
-    entry = try @entries.get(@position(interface, answer))
+    entry = @entries[try @order.get(@position(interface, answer))]
     if entry.is_of(interface, answer) { entry.time } else { none }
   }
 }
 
-// Returns where the answer is, or else where it belongs.
+// Returns where the answer is in `order`, or else where it belongs.
 fn SortedList.position(self, interface: InterfaceId, answer: [u8]) -> Int {
-  @entries.partition_point(entry => {
+  @order.partition_point(index => {
+    entry = @entries[index]
     if entry.interface == interface { entry.answer < answer } else { entry.interface < interface }
   })
 }
 
 fn SortedList.sweep(edit self, now: Millis) {
-  @entries.retain(entry => is_recent(entry.time, now, @window_ms))
-  @sweep_size = max(2 * @entries.size, min_sweep_size)
+  var kept = List<Heard>()
+  for index in @order {
+    if is_recent(@entries[index].time, now, @window_ms) { kept.push(@entries[index]) }
+  }
+
+  @entries = kept
+  @order = List.filled_by(@entries.size, index => u32(index))
+  @sweep_size = max(@entries.size + @entries.size / 4, min_sweep_size)
 }
