@@ -1,6 +1,5 @@
 // A suppression set that's a hash table, with open addressing. Other hosts choose the answers, so
 // they're hashed with a secret key, and nobody can send answers that all collide.
-import arrays
 import siphash
 import ./bucket { Millis }
 import ./log { InterfaceId }
@@ -25,8 +24,9 @@ pub type HashTable { key: SecretKey, window_ms: Millis, entries: List<Entry>, sl
   where slots.size > 0
 
 pub fn random_key() -> SecretKey {
-  bytes = Random.bytes(16)
-  arrays.filled_by<16, u8>(i => bytes[i])
+  var key: SecretKey = [0; 16]
+  key.copy_from(Random.bytes(key.size))
+  key
 }
 
 pub fn HashTable.new(window_ms: Millis, key: SecretKey) -> HashTable {
