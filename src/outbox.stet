@@ -24,6 +24,8 @@ pub type Outbox { bucket: Bucket, queue: Deque<Pending>, is_pending: List<Bool>,
   claim @bucket.counted_at <= @clock
 
 pub fn Outbox.new(rate: Rate, answer_count: Size) -> Outbox {
+  claim result.bucket.rate == rate
+
   Outbox {
     bucket: Bucket.new(rate),
     queue: Deque(),
@@ -59,6 +61,8 @@ pub fn Outbox.next_turn(self) -> Millis { @bucket.next_token_at(@clock) else fai
 pub fn Outbox.take_turn(edit self, last_heard: Millis?, window_ms: Millis) -> Decision {
   require not @is_empty()
 
+  claim @bucket.rate == old @bucket.rate
+
   // A send needs a token and uses it, and a canceled copy uses none.
   claim if succeeds and result.outcome is :sent {
     (old @bucket).tokens_at(result.time) >= 1
@@ -86,6 +90,6 @@ pub fn Outbox.take_turn(edit self, last_heard: Millis?, window_ms: Millis) -> De
     return Decision { time, answer, asked_at, outcome: :canceled(heard_at) }
   }
 
-  _ = @bucket.take_token(time)  // The first claim shows that there is one.
+  _ = @bucket.take_token(time)  // The claim about sends shows that there is one.
   Decision { time, answer, asked_at, outcome: :sent }
 }
