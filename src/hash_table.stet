@@ -24,6 +24,8 @@ pub type HashTable { key: SecretKey, window_ms: Millis, entries: List<Entry>, sl
   where slots.size > 0
 
 pub fn random_key() -> SecretKey {
+  claim any Random.bytes(_) returned drawn { result[..] == drawn }
+
   var key: SecretKey = [0; 16]
   key.copy_from(Random.bytes(key.size))
   key

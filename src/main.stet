@@ -13,6 +13,11 @@ import ./replay { Design, Settings }
 import ./report
 import ./services { Services }
 
+// Every hash table gets a key that was drawn at random in this run.
+claim before hash_table.HashTable.new(_, key) {
+  any hash_table.random_key() returned drawn { key == drawn }
+}
+
 // Replays a log of queries and answers, and reports what we would have announced.
 data Options {
   capacity: Positive = 5,     // the most tokens that an interface's bucket holds
@@ -66,6 +71,10 @@ fn read_all(path: Path?) -> List<u8> {
 }
 
 fn print_result(command: Command, log: Log, offered: Services, settings: Settings) {
+  claim before replay.run(_, _, _, design, _) {
+    if command is :replay(_, _, chosen) { design == chosen.set }
+  }
+
   key = hash_table.random_key()
   match command {
     :replay(_, _, chosen) => {

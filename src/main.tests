@@ -30,6 +30,23 @@ test "the README's example" with scenarios {
   })
 }
 
+test "by default a bucket holds 5 tokens, and earns one in 200 ms" with scenarios {
+  with_tool(() => {
+    result =
+      run_command("replay model -", input: "0 e query print\n1 e query print\n2 e query scan")
+    expect result.stdout.lines().map(line => parse_row(line).time) == [0, 0, 0, 1, 1, 200, 400]
+  })
+}
+
+test "by default the window is 1000 ms, and the set is the hash table" with scenarios {
+  with_tool(() => {
+    input = "0 e answer scan=a\n1000 e query scan\n1001 e query scan"
+    expect run_command("replay model -", input: input).stdout
+      == "1000 e canceled scan=a asked 1000 heard 0\n1001 e sent scan=a asked 1001\n"
+    expect run_command("replay --help").stdout.contains("(hash by default)")
+  })
+}
+
 test "compare checks that the designs agree, and has a row for each" with scenarios {
   with_tool(() => {
     result = run_command("compare ours office --capacity 1")

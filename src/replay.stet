@@ -22,6 +22,10 @@ pub fn run(
   design: Design,
   key: SecretKey,
 ) -> Schedule {
+  // The schedule can't show which set was used, but `compare` reports its time under that name.
+  claim if design is :hash { SortedList.new never called }
+  claim if design is :sorted { HashTable.new never called }
+
   match design {
     :hash => run_with(log, offered, settings, HashTable.new(settings.window_ms, key))
     :sorted => run_with(log, offered, settings, SortedList.new(settings.window_ms))
