@@ -22,6 +22,62 @@ const empty = Slot { tag: 0, entry: 0 }
 // except by a rebuild, so an empty slot always ends a search.
 pub type HashTable { key: SecretKey, window_ms: Millis, entries: List<Entry>, slots: List<Slot> }
   where slots.size > 0
+  claim is_power_of_two(@slots.size)
+  claim every entry in @entries {
+    entry.hash == siphash.siphash13(@key, u64(entry.heard.interface), entry.heard.answer)
+  }
+  claim are_distinct(@entries)
+  claim is_index(@slots, @entries)
+
+spec fn is_power_of_two(n: Int) -> Bool { n > 0 and (n & (n - 1)) == 0 }
+
+// No two entries are of the same answer.
+spec fn are_distinct(entries: [Entry]) -> Bool {
+  every later in 0..entries.size {
+    every earlier in 0..later {
+      not entries[earlier].heard.is_of(entries[later].heard.interface, entries[later].heard.answer)
+    }
+  }
+}
+
+// Each slot in use points at an entry, and each entry can be found.
+spec fn is_index(slots: [Slot], entries: [Entry]) -> Bool {
+  (every slot in slots { slot == empty or slot.entry < entries.size })
+    and every index, entry in entries { leads_to(slots, entry.hash, index) }
+}
+
+// A search for the hash gets to the slot of entry `index` before it meets an empty one.
+spec fn leads_to(slots: [Slot], hash: u64, index: Int) -> Bool {
+  any at, slot in slots {
+    slot != empty and slot.entry == index and slot.tag == tag_of(hash) and reaches(slots, hash, at)
+  }
+}
+
+spec fn reaches(slots: [Slot], hash: u64, at: Int) -> Bool {
+  every passed in 0..slots.size {
+    if is_between(home(hash, slots.size), passed, at) { slots[passed] != empty }
+  }
+}
+
+// Filling an empty slot cuts no search short.
+proof fn still_leads_to(slots: [Slot], hash: u64, index: Int, at: Int, slot: Slot) {
+  require leads_to(slots, hash, index), 0 <= at < slots.size, slots[at] == empty
+  claim leads_to(slots.with_item_at(at, slot), hash, index)
+}
+
+// Where a search for the hash starts.
+spec fn home(hash: u64, slot_count: Int) -> Int {
+  opaque
+
+  claim if slot_count > 0 { 0 <= result < slot_count }
+
+  Int(hash) & (slot_count - 1)
+}
+
+// Whether a search that goes from `start` to `end`, wrapping around, passes over `at`.
+spec fn is_between(start: Int, at: Int, end: Int) -> Bool {
+  if start <= end { start <= at < end } else { start <= at or at < end }
+}
 
 pub fn random_key() -> SecretKey {
   claim any Random.bytes(_) returned drawn { result[..] == drawn }
@@ -32,10 +88,19 @@ pub fn random_key() -> SecretKey {
 }
 
 pub fn HashTable.new(window_ms: Millis, key: SecretKey) -> HashTable {
+  claim result.key == key and result.window() == window_ms
+  claim every heard: Heard { not result.holds(heard) }
+
   HashTable { key, window_ms, entries: [], slots: List.filled(min_slots, empty) }
 }
 
 pub HashTable is SuppressionSet {
+  spec fn window(self) -> Int { @window_ms }
+
+  spec fn holds(self, heard: Heard) -> Bool {
+    any entry in @entries { entry.heard == heard }
+  }
+
   fn add(edit self, take heard: Heard) {
     if @entries.size >= @slots.size / 2 { @rebuild(heard.time) }
 
@@ -65,6 +130,15 @@ fn tag_of(hash: u64) -> u32 { u32(hash >> 32) | 1 }
 // Returns the slot that has the answer, or else the empty one where it belongs. The whole answer is
 // compared, so a collision can cost time but never changes a decision.
 inline fn HashTable.find_slot(self, hash: u64, interface: InterfaceId, answer: [u8]) -> Int {
+  claim 0 <= result < @slots.size
+  claim @slots[result] == empty or @entries[@slots[result].entry].heard.is_of(interface, answer)
+  claim reaches(@slots, hash, result)
+  claim if @slots[result] == empty {
+    every entry in @entries {
+      not (entry.hash == hash and entry.heard.is_of(interface, answer))
+    }
+  }
+
   tag = tag_of(hash)
   probe(
     @slots,
@@ -76,25 +150,55 @@ inline fn HashTable.find_slot(self, hash: u64, interface: InterfaceId, answer: [
 // Returns the first slot on the hash's path that's empty or that matches.
 inline fn probe(slots: [Slot], hash: u64, matches: fn(Slot) -> Bool) -> Int {
   require slots.size > 0
+  proved require is_power_of_two(slots.size)
+  claim 0 <= result < slots.size and reaches(slots, hash, result)
+  claim slots[result] == empty or matches(slots[result])
 
   mask = slots.size - 1
   var at = Int(hash & u64(mask))
-  while slots[at] != empty and not matches(slots[at]) { at = (at + 1) & mask }
+  prove at == home(hash, slots.size) by { unfold home(hash, slots.size) }
+  while slots[at] != empty and not matches(slots[at]) {
+    invariant 0 <= at < slots.size
+    invariant every passed in 0..slots.size {
+      if is_between(home(hash, slots.size), passed, at) {
+        slots[passed] != empty and not matches(slots[passed])
+      }
+    }
+
+    prove ((at + 1) & mask) == if at == mask { 0 } else { at + 1 } by bits
+    at = (at + 1) & mask
+  }
+
   at
 }
 
 // Drops the expired entries, and grows or shrinks the table until it's at most a quarter full. As
 // many adds as there are entries left can then come before the next rebuild.
 fn HashTable.rebuild(edit self, now: Millis) {
+  claim @window_ms == old @window_ms
+  claim every entry in @entries { (old @entries).has(entry) }
+  claim every entry in old @entries { now - entry.heard.time > @window_ms or @entries.has(entry) }
+
   @entries.retain(entry => is_recent(entry.heard.time, now, @window_ms))
 
   var slot_count: Size = min_slots
-  while slot_count < 4 * @entries.size { slot_count *= 2 }
+  while slot_count < 4 * @entries.size {
+    invariant is_power_of_two(slot_count)
+
+    slot_count *= 2
+  }
+
   var slots = List.filled(slot_count, empty)
   for index, entry in @entries {
-    slots[probe(slots, entry.hash, _ => false)] = Slot {
-      tag: tag_of(entry.hash),
-      entry: u32(index),
+    invariant slots.size == slot_count
+    invariant is_index(slots, @entries[..index])
+
+    at = probe(slots, entry.hash, _ => false)
+    spec before = slots
+    slots[at] = Slot { tag: tag_of(entry.hash), entry: u32(index) }
+    prove leads_to(slots, entry.hash, index)
+    prove every done in 0..index { leads_to(slots, @entries[done].hash, done) } by {
+      still_leads_to(before, @entries[done].hash, done, at, slots[at])
     }
   }
 
