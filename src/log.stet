@@ -11,12 +11,24 @@ pub type Message = query([AnswerId]) | answer([u8])
 
 pub data Event { time: Millis, interface: InterfaceId, message: Message }
 
-// The events are in order of time. They borrow from the log's bytes and from the services.
+// The events borrow from the log's bytes and from the services.
 pub type Log { pub readonly interfaces: List<List<u8>>, pub readonly events: List<Event> }
+  claim is_in_order(@events)
+  claim every event in @events { event.interface < @interfaces.size }
+
+pub spec fn is_in_order(events: [Event]) -> Bool {
+  every later in 0..events.size {
+    every earlier in 0..later { events[earlier].time <= events[later].time }
+  }
+}
 
 pub fn Log.parse(input: [u8], offered: Services) -> Log {
   var ids = Map<List<u8>, InterfaceId>(), events = List<Event>()
   for line in lines.of(input) {
+    invariant is_in_order(events)
+    invariant every _, id in ids { id < ids.size }
+    invariant every event in events { event.interface < ids.size }
+
     var words = line.text.words()
     digits = words.next() else fail line.bad(:bad_fields)
     name = words.next() else fail line.bad(:bad_fields)

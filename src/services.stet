@@ -7,6 +7,21 @@ pub type Services {
   pub readonly answers: List<List<u8>>,
   by_service: Map<List<u8>, List<AnswerId>>,
 }
+  claim is_index(@by_service, @answers)
+
+// Each answer is listed under its service, and nothing else is.
+spec fn is_index(by_service: Map<List<u8>, List<AnswerId>>, answers: [List<u8>]) -> Bool {
+  (every service, ids in by_service {
+    every id in ids {
+      Int(id) < answers.size and service_of(answers[Int(id)]) == service
+    }
+  })
+    and every index, answer in answers {
+      service_of(answer) is some(service)
+        and by_service.get(service) is some(ids)
+        and any id in ids { Int(id) == index }
+    }
+}
 
 // Returns the service that an answer is for, or none if it isn't of the form SERVICE=DETAILS.
 pub fn service_of(answer: [u8]) -> [u8]? {
@@ -18,6 +33,8 @@ pub fn service_of(answer: [u8]) -> [u8]? {
 pub fn Services.parse(input: [u8]) -> Services {
   var services = Services { answers: [], by_service: Map() }, seen = Set<List<u8>>()
   for line in lines.of(input) {
+    invariant is_index(services.by_service, services.answers)
+
     answer = line.text
     if answer.words().count() > 1 { fail line.bad(:bad_answer) }
     service = service_of(answer) else fail line.bad(:bad_answer)
@@ -35,6 +52,15 @@ pub fn Services.parse(input: [u8]) -> Services {
 // offer.
 pub fn Services.answers_for(self, service: [u8]) -> [AnswerId] {
   from self
+  claim every id in result {
+    Int(id) < @answers.size and service_of(@answers[id]) == service
+  }
+
+  claim every index, answer in @answers {
+    if service_of(answer) == service {
+      any id in result { Int(id) == index }
+    }
+  }
 
   @by_service.get(service) else []
 }
