@@ -7,6 +7,11 @@ pub type Positive = Int where it >= 1
 // A bucket holds up to `capacity` tokens, and earns one every `refill_ms` while it has room.
 pub data Rate { capacity: Positive, refill_ms: Positive }
 
+// When a bucket that will be full at `full_at` first holds a token.
+pub spec fn Rate.first_token_at(self, full_at: Int) -> Int {
+  full_at - (@capacity - 1) * @refill_ms
+}
+
 // `tokens` is the count at `counted_at`, which is when the next token began to be earned.
 // `spent` has the time at which each token was taken.
 pub type Bucket {
@@ -33,6 +38,7 @@ pub type Bucket {
 
 pub fn Bucket.new(rate: Rate) -> Bucket {
   claim result.rate == rate and result.tokens == rate.capacity
+  claim result.full_at() == 0 and result.spent.is_empty()
 
   Bucket { rate, tokens: rate.capacity, counted_at: 0, spent: proof_only([]) }
 }
@@ -42,6 +48,11 @@ pub spec fn Bucket.tokens_at(self, now: Int) -> Int {
   min(@tokens + (now - @counted_at) / @rate.refill_ms, @rate.capacity)
 }
 
+// When the bucket will be full again, if no token is taken before then.
+pub spec fn Bucket.full_at(self) -> Int {
+  @counted_at + (@rate.capacity - @tokens) * @rate.refill_ms
+}
+
 // Returns the first time from `now` on at which the bucket holds a token, or none if that's too
 // late to be a Millis.
 pub fn Bucket.next_token_at(self, now: Millis) -> Millis? {
@@ -49,6 +60,9 @@ pub fn Bucket.next_token_at(self, now: Millis) -> Millis? {
   claim if result is some(time) { time >= now and @tokens_at(time) >= 1 }
   claim if result is some(time) and time > now { @tokens_at(time - 1) == 0 }
   claim if result is none { @tokens_at(Int.max_value()) == 0 }
+
+  spec first = max(now, @rate.first_token_at(@full_at()))
+  claim if result is some(time) { time == first } else { first > Int.max_value() }
 
   if @tokens > 0 { return now }
   max(now, try @counted_at.checked_add(@rate.refill_ms))
@@ -61,6 +75,9 @@ pub fn Bucket.take_token(edit self, now: Millis) -> Bool {
   claim @tokens_at(now) == (old self).tokens_at(now) - Int(result)
   claim @spent == if result { old @spent + [now] } else { old @spent }
   claim @rate == old @rate and @counted_at <= now
+  claim if result {
+    @full_at() == max((old self).full_at(), now) + @rate.refill_ms
+  }
 
   earned = (now - @counted_at) / @rate.refill_ms
   if earned >= @rate.capacity - @tokens {
