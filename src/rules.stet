@@ -1,0 +1,35 @@
+// The words in which `replay.run` claims the rules of a schedule. None of this is compiled.
+import ./bucket { Millis, Rate }
+import ./log { InterfaceId }
+import ./outbox { Decision }
+
+// A line of a schedule.
+pub type Entry = (InterfaceId, Decision)
+
+// By time, and then by interface.
+pub spec fn is_listed_in_order(schedule: [Entry]) -> Bool {
+  every later in 0..schedule.size {
+    every earlier in 0..later {
+      is_no_later(schedule[earlier], schedule[later].1.time, schedule[later].0)
+    }
+  }
+}
+
+pub spec fn is_no_later(entry: Entry, time: Int, interface: Int) -> Bool {
+  entry.1.time < time or (entry.1.time == time and entry.0 <= interface)
+}
+
+pub spec fn send_times(schedule: [Entry], interface: Int) -> [Millis] {
+  schedule
+    .filter(entry => entry.0 == interface and entry.1.outcome is :sent)
+    .map(entry => entry.1.time)
+}
+
+// Any run of sends is at most one bucketful, plus one for each refill time that it spans.
+pub spec fn keeps_to(rate: Rate, times: [Millis]) -> Bool {
+  every first in 0..times.size {
+    every last in first..times.size {
+      (last - first + 1 - rate.capacity) * rate.refill_ms <= times[last] - times[first]
+    }
+  }
+}
