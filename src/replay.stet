@@ -3,10 +3,11 @@ import ./bucket { Millis, Rate }
 import ./hash_table { HashTable, SecretKey }
 import ./log { Event, InterfaceId, Log }
 import ./outbox { Decision, Outbox }
-import ./rules { is_listed_in_order, is_no_later, keeps_to, send_times }
+import ./plan { Given, Plan }
+import ./rules { decisions_on, is_listed_in_order, is_no_later, keeps_to, send_times }
 import ./services { AnswerId, Services }
 import ./sorted_list { SortedList }
-import ./suppression { Heard, SuppressionSet }
+import ./suppression { Heard, SuppressionSet, is_up_to_date }
 
 pub data Settings { rate: Rate, window_ms: Millis }
 
@@ -14,6 +15,16 @@ pub data Settings { rate: Rate, window_ms: Millis }
 pub type Schedule = List<(InterfaceId, Decision)>
 
 pub type Design = hash | sorted
+
+pub spec fn given(log: Log, offered: Services, settings: Settings, interface: Int) -> Given {
+  Given {
+    interface,
+    events: log.events,
+    answers: offered.answers,
+    rate: settings.rate,
+    window_ms: settings.window_ms,
+  }
+}
 
 // Only the hash table uses `key`, and no decision depends on it.
 pub fn run(
@@ -24,6 +35,17 @@ pub fn run(
   key: SecretKey,
 ) -> Schedule {
   claim if succeeds { is_listed_in_order(result) }
+
+  claim if succeeds {
+    every entry in result { entry.0 < log.interfaces.size }
+  }
+
+  claim if succeeds {
+    every interface in 0..log.interfaces.size {
+      spec plan = given(log, offered, settings, interface).plan()
+      decisions_on(result, interface) == plan.decided and plan.waiting.is_empty()
+    }
+  }
 
   // Each interface keeps to the rate that the user gave.
   claim if succeeds {
@@ -48,6 +70,19 @@ fn run_with(
   settings: Settings,
   take set: any SuppressionSet,
 ) -> Schedule {
+  proved require set.window() == settings.window_ms
+  proved require every heard: Heard { not set.holds(heard) }
+  claim if succeeds {
+    every entry in result { entry.0 < log.interfaces.size }
+  }
+
+  claim if succeeds {
+    every interface in 0..log.interfaces.size {
+      spec plan = given(log, offered, settings, interface).plan()
+      decisions_on(result, interface) == plan.decided and plan.waiting.is_empty()
+    }
+  }
+
   claim if succeeds { is_listed_in_order(result) }
   claim if succeeds {
     every interface in 0..log.interfaces.size {
@@ -56,31 +91,39 @@ fn run_with(
   }
 
   var scheduler = Scheduler {
+    log,
     offered,
     settings,
     outboxes: log.interfaces.map(_ => Outbox.new(settings.rate, offered.answers.size)),
   }
 
+  spec start = scheduler
   spec var now = 0
   for done, Event { time, interface, message } in log.events {
     invariant now == if done == 0 { 0 } else { log.events[done - 1].time }
-    invariant scheduler.outboxes.size == log.interfaces.size
-    invariant scheduler.is_sound() and scheduler.settings == settings and scheduler.has_reached(now)
+    invariant scheduler.is_for_same_replay(start)
+      and scheduler.is_sound()
+      and scheduler.has_reached(now)
+    invariant set.window() == settings.window_ms and is_up_to_date(set, log.events[..done], now)
+    invariant every each in 0..log.interfaces.size {
+      scheduler.plan(each) == start.given(each).after_events(done)
+    }
+
+    prove every later in now..time { is_up_to_date(set, log.events, later) } by {
+      suppression.stays_up_to_date(set, log.events, done, now, later)
+    }
 
     // Turns in this same millisecond wait, since a later line of it may still cancel them.
     scheduler.take_turns(through: time - 1, set)
     spec now = time
     match message {
-      :query(ours) => for answer in ours {
-        invariant scheduler.outboxes.size == log.interfaces.size
-        invariant scheduler.is_sound()
-          and scheduler.settings == settings
-          and scheduler.has_reached(now)
-
-        scheduler.queue(interface, answer, time)
-      }
+      :query(ours) => scheduler.queue_all(interface, ours, time)
       :answer(answer) => set.add(Heard { interface, answer, time })
     }
+  }
+
+  prove every later in now..=Int.max_value() { is_up_to_date(set, log.events, later) } by {
+    suppression.stays_up_to_date(set, log.events, log.events.size, now, later)
   }
 
   scheduler.take_turns(through: Int.max_value(), set)
@@ -92,6 +135,7 @@ data Turn { time: Millis, interface: InterfaceId }
 fn is_before(a: Turn, b: Turn) -> Bool { (a.time, a.interface) < (b.time, b.interface) }
 
 type Scheduler {
+  log: read Log,
   offered: read Services,
   settings: Settings,
   outboxes: List<Outbox>,
@@ -108,10 +152,14 @@ spec fn Scheduler.is_sound(self) -> Bool {
     and (every entry in @schedule {
       every turn in @turns.items() { is_no_later(entry, turn.time, turn.interface) }
     })
-    and every interface, outbox in @outboxes {
-      outbox.bucket.rate == @settings.rate
-        and outbox.bucket.spent == send_times(@schedule, interface)
-    }
+    and @keeps_buckets()
+}
+
+// Each bucket has the user's rate, and has paid for each of its interface's sends.
+spec fn Scheduler.keeps_buckets(self) -> Bool {
+  every interface, outbox in @outboxes {
+    outbox.bucket.rate == @settings.rate and outbox.bucket.spent == send_times(@schedule, interface)
+  }
 }
 
 // There's one turn for each outbox that isn't empty, at the time that it's due.
@@ -133,10 +181,59 @@ spec fn Scheduler.has_reached(self, now: Int) -> Bool {
     and every turn in @turns.items() { turn.time >= now }
 }
 
+spec fn Scheduler.is_for_same_replay(self, other: Scheduler) -> Bool {
+  identical(@log, other.log)
+    and identical(@offered, other.offered)
+    and @settings == other.settings
+    and @outboxes.size == other.outboxes.size
+}
+
+spec fn Scheduler.given(self, interface: Int) -> Given {
+  given(@log, @offered, @settings, interface)
+}
+
+// How far an interface has got with its plan.
+spec fn Scheduler.plan(self, interface: Int) -> Plan {
+  outbox = @outboxes.get(interface) else return Plan {}
+  Plan {
+    full_at: outbox.bucket.full_at(),
+    clock: outbox.clock,
+    waiting: outbox.waiting(),
+    decided: decisions_on(@schedule, interface),
+  }
+}
+
+fn Scheduler.queue_all(edit self, interface: InterfaceId, ours: [AnswerId], now: Millis) {
+  proved require @is_sound() and @has_reached(now) and interface < @outboxes.size
+  claim @is_for_same_replay(old self)
+  claim if succeeds { @is_sound() and @has_reached(now) }
+  claim if succeeds {
+    @plan(interface) == (old self).plan(interface).after_query(ours, now)
+  }
+
+  claim every other in 0..@outboxes.size {
+    other == interface or @plan(other) == (old self).plan(other)
+  }
+
+  for done, answer in ours {
+    invariant @is_for_same_replay(old self) and @is_sound() and @has_reached(now)
+    invariant @plan(interface) == (old self).plan(interface).after_query(ours[..done], now)
+    invariant every other in 0..@outboxes.size {
+      other == interface or @plan(other) == (old self).plan(other)
+    }
+
+    @queue(interface, answer, now)
+  }
+}
+
 fn Scheduler.queue(edit self, interface: InterfaceId, answer: AnswerId, now: Millis) {
   proved require @is_sound() and @has_reached(now)
-  claim @outboxes.size == old @outboxes.size and @settings == old @settings
+  claim @is_for_same_replay(old self)
   claim if succeeds { @is_sound() and @has_reached(now) }
+  claim @plan(interface) == (old self).plan(interface).with_copy(answer, now)
+  claim every other in 0..@outboxes.size {
+    other == interface or @plan(other) == (old self).plan(other)
+  }
 
   edit outbox = @outboxes[interface]
   was_empty = outbox.is_empty()
@@ -146,16 +243,35 @@ fn Scheduler.queue(edit self, interface: InterfaceId, answer: AnswerId, now: Mil
   }
 }
 
+// The set is right at any time from the next turn up to `through`.
+spec fn Scheduler.can_rely_on(self, set: any SuppressionSet, through: Int) -> Bool {
+  every turn in @turns.items() {
+    every now in turn.time..=through { is_up_to_date(set, @log.events, now) }
+  }
+}
+
 fn Scheduler.take_turns(edit self, through: Int, set: any SuppressionSet) {
   proved require @is_sound()
   proved require every entry in @schedule { entry.1.time <= through }
-  claim @outboxes.size == old @outboxes.size and @settings == old @settings
+  proved require set.window() == @settings.window_ms
+  proved require @can_rely_on(set, through)
+  claim @is_for_same_replay(old self)
   claim if succeeds { @is_sound() and @has_reached(through + 1) }
+  claim if succeeds {
+    every each in 0..@outboxes.size {
+      @plan(each) == (old self).plan(each).after_turns(through, @given(each))
+    }
+  }
 
   while @turns.peek() is some(turn) and turn.time <= through {
-    invariant @outboxes.size == old @outboxes.size and @settings == old @settings
+    invariant @is_for_same_replay(old self)
     invariant @is_sound()
     invariant every entry in @schedule { entry.1.time <= through }
+    invariant @can_rely_on(set, through)
+    invariant every each in 0..@outboxes.size {
+      @plan(each).after_turns(through, @given(each))
+        == (old self).plan(each).after_turns(through, @given(each))
+    }
 
     @take_turn(turn.interface, set)
   }
@@ -163,24 +279,81 @@ fn Scheduler.take_turns(edit self, through: Int, set: any SuppressionSet) {
   proof heap_root_is_minimum(@turns.items(), is_before)
 }
 
+// Takes the first of the turns, which is the interface's.
 fn Scheduler.take_turn(edit self, interface: InterfaceId, set: any SuppressionSet) {
-  proved require @is_sound()
-  proved require @turns.size > 0 and @turns.items()[0].interface == interface
-  claim @outboxes.size == old @outboxes.size and @settings == old @settings
+  spec first = (old @turns).items()[0]
+  proved require @is_sound() and @turns.size > 0 and first.interface == interface
+  proved require set.window() == @settings.window_ms and is_up_to_date(set, @log.events, first.time)
+  claim @is_for_same_replay(old self)
+  claim @plan(interface) == (old self).plan(interface).after_turn(@given(interface))
+  claim every other in 0..@outboxes.size {
+    other == interface or @plan(other) == (old self).plan(other)
+  }
+
   claim if succeeds { @is_sound() }
+  claim every entry in @schedule { entry.1.time <= first.time }
   claim if succeeds {
-    @schedule.size > 0
-      and @schedule[..@schedule.size - 1] == old @schedule
-      and @schedule[@schedule.size - 1].1.time == (old @turns).items()[0].time
+    every turn in @turns.items() { turn.time >= first.time }
   }
 
   proof heap_root_is_minimum(@turns.items(), is_before)
-  edit outbox = @outboxes[interface]
-  last_heard = set.last_heard(interface, @offered.answers[outbox.next_answer()])
-  @schedule.push((interface, outbox.take_turn(last_heard, @settings.window_ms)))
+  spec turns = @turns.items()
+  @decide(interface, set)
+  outbox = @outboxes[interface]
   if outbox.is_empty() {
     @turns.pop(is_before)
+    proof permutation_distinct(@turns.items() + [first], turns, turn => turn.interface)
+    proof permutation_has_same_items(@turns.items() + [first], turns)
+    prove every turn in @turns.items() { turn.interface != interface }
+    prove has_each_turn(@turns.items(), @outboxes)
   } else {
-    @turns.replace_first(Turn { time: outbox.next_turn(), interface }, is_before)
+    next = Turn { time: outbox.next_turn(), interface }
+    @turns.replace_first(next, is_before)
+    prove has_each_turn(turns.with_item_at(0, next), @outboxes)
+    proof in_any_order(turns.with_item_at(0, next), @turns.items(), @outboxes)
   }
+}
+
+proof fn in_any_order(turns: [Turn], reordered: [Turn], outboxes: [Outbox]) {
+  require has_each_turn(turns, outboxes), is_permutation(reordered, turns)
+  claim has_each_turn(reordered, outboxes)
+}
+
+// Sends or cancels the interface's next answer.
+fn Scheduler.decide(edit self, interface: InterfaceId, set: any SuppressionSet) {
+  spec before = (old @outboxes)[interface]
+  proved require interface < @outboxes.size
+    and not before.waiting().is_empty()
+    and before.due_at() <= Int.max_value()
+  proved require @keeps_buckets()
+  proved require set.window() == @settings.window_ms
+    and is_up_to_date(set, @log.events, before.due_at())
+  claim succeeds and @is_for_same_replay(old self) and @turns == old @turns
+  claim @keeps_buckets()
+  claim @plan(interface) == (old self).plan(interface).after_turn(@given(interface))
+  claim every other in 0..@outboxes.size {
+    other == interface
+      or (identical(@outboxes[other], (old @outboxes)[other])
+        and @plan(other) == (old self).plan(other))
+  }
+
+  claim @outboxes[interface].clock == before.due_at()
+  claim @schedule.last() is some(entry)
+    and entry.0 == interface
+    and entry.1.time == before.due_at()
+    and @schedule == old @schedule + [entry]
+
+  edit outbox = @outboxes[interface]
+  answer = @offered.answers[outbox.next_answer()]
+  last_heard = set.last_heard(interface, answer)
+  spec truth = rules.last_heard(@log.events, interface, answer, before.due_at())
+  prove if last_heard is some(time) { truth == time }
+  prove if truth is some(time) and before.due_at() - time <= @settings.window_ms {
+    set.holds(Heard { interface, answer, time })
+  }
+
+  decision = outbox.take_turn(last_heard, @settings.window_ms)
+  prove decision.outcome == @given(interface).outcome(decision.answer, decision.time)
+  @schedule.push((interface, decision))
+  prove decisions_on(@schedule, interface) == decisions_on(old @schedule, interface) + [decision]
 }

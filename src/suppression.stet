@@ -1,6 +1,7 @@
 // The suppression window, and what a set of recently heard answers has to do.
 import ./bucket { Millis }
-import ./log { InterfaceId }
+import ./log { Event, InterfaceId, is_in_order }
+import ./rules
 
 // An answer that another host sent. It borrows from the log.
 pub data Heard { interface: InterfaceId, answer: [u8], time: Millis }
@@ -44,4 +45,27 @@ pub trait SuppressionSet {
     claim every heard: Heard {
       if @holds(heard) and heard.is_of(interface, answer) { result == heard.time }
     }
+}
+
+// At `now`, the set holds only last hearings, and has all of those that are within the window.
+pub spec fn is_up_to_date(set: any SuppressionSet, events: [Event], now: Int) -> Bool {
+  every heard: Heard {
+    spec is_last = rules.last_heard(events, heard.interface, heard.answer, now) == heard.time
+    if set.holds(heard) { is_last } else { not is_last or now - heard.time > set.window() }
+  }
+}
+
+// A set that has taken in the events before `next` stays right until that one's time.
+pub proof fn stays_up_to_date(
+  set: any SuppressionSet,
+  events: [Event],
+  next: Int,
+  from: Int,
+  now: Int,
+) {
+  require is_in_order(events), 0 <= next <= events.size, from <= now
+  require next == 0 or events[next - 1].time <= from
+  require next == events.size or now < events[next].time
+  require is_up_to_date(set, events[..next], from)
+  claim is_up_to_date(set, events, now)
 }
