@@ -6,7 +6,7 @@ import ./hash_table { HashTable, SecretKey }
 import ./log { Event, InterfaceId, Log }
 import ./outbox { Decision, Outbox }
 import ./plan { Given, Plan }
-import ./rules { decisions_on, is_listed_in_order, is_no_later, keeps_to, send_times }
+import ./rules { Entry, decisions_on, is_listed_in_order, is_no_later, keeps_to, send_times }
 import ./services { AnswerId, Services }
 import ./sorted_list { SortedList }
 import ./suppression { Heard, SuppressionSet, is_up_to_date }
@@ -28,6 +28,27 @@ pub spec fn given(log: Log, offered: Services, settings: Settings, interface: In
   }
 }
 
+// The schedule has what each interface's plan decides, and nothing else.
+pub spec fn follows_plans(
+  schedule: [Entry],
+  log: Log,
+  offered: Services,
+  settings: Settings,
+) -> Bool {
+  is_listed_in_order(schedule)
+    and (every entry in schedule { entry.0 < log.interfaces.size })
+    and every interface in 0..log.interfaces.size {
+      decisions_on(schedule, interface) == given(log, offered, settings, interface).plan().decided
+    }
+}
+
+// Some interface is left with a copy that no token would come in time for.
+pub spec fn runs_out_of_time(log: Log, offered: Services, settings: Settings) -> Bool {
+  any interface in 0..log.interfaces.size {
+    given(log, offered, settings, interface).plan().is_stuck(settings.rate)
+  }
+}
+
 // Only the hash table uses `key`, and no decision depends on it.
 pub fn run(
   log: Log,
@@ -36,18 +57,8 @@ pub fn run(
   design: Design,
   key: SecretKey,
 ) -> Schedule {
-  claim if succeeds { is_listed_in_order(result) }
-
-  claim if succeeds {
-    every entry in result { entry.0 < log.interfaces.size }
-  }
-
-  claim if succeeds {
-    every interface in 0..log.interfaces.size {
-      spec plan = given(log, offered, settings, interface).plan()
-      decisions_on(result, interface) == plan.decided and plan.waiting.is_empty()
-    }
-  }
+  claim if succeeds { follows_plans(result, log, offered, settings) }
+  claim fails == runs_out_of_time(log, offered, settings)
 
   // Each interface keeps to the rate that the user gave.
   claim if succeeds {
@@ -66,6 +77,26 @@ pub fn run(
   }
 }
 
+// Both designs, with any key, make the same decisions in the same order. They refuse the same logs
+// too, since `runs_out_of_time` doesn't ask which design is used.
+pub proof fn designs_agree(
+  log: Log,
+  offered: Services,
+  settings: Settings,
+  key: SecretKey,
+  other_key: SecretKey,
+) {
+  claim if run(log, offered, settings, :hash, key) returns hashed
+      and run(log, offered, settings, :sorted, other_key) returns sorted {
+    hashed == sorted
+  }
+
+  if run(log, offered, settings, :hash, key) returns hashed
+      and run(log, offered, settings, :sorted, other_key) returns sorted {
+    rules.one_way_to_merge(hashed, sorted, log.interfaces.size)
+  }
+}
+
 fn run_with(
   log: Log,
   offered: Services,
@@ -74,18 +105,8 @@ fn run_with(
 ) -> Schedule {
   proved require set.window() == settings.window_ms
   proved require every heard: Heard { not set.holds(heard) }
-  claim if succeeds {
-    every entry in result { entry.0 < log.interfaces.size }
-  }
-
-  claim if succeeds {
-    every interface in 0..log.interfaces.size {
-      spec plan = given(log, offered, settings, interface).plan()
-      decisions_on(result, interface) == plan.decided and plan.waiting.is_empty()
-    }
-  }
-
-  claim if succeeds { is_listed_in_order(result) }
+  claim if succeeds { follows_plans(result, log, offered, settings) }
+  claim fails == runs_out_of_time(log, offered, settings)
   claim if succeeds {
     every interface in 0..log.interfaces.size {
       keeps_to(settings.rate, send_times(result, interface))
@@ -113,6 +134,16 @@ fn run_with(
 
     prove every later in now..time { is_up_to_date(set, log.events, later) } by {
       suppression.stays_up_to_date(set, log.events, done, now, later)
+    }
+
+    prove every each in 0..log.interfaces.size {
+      spec its = start.given(each)
+      if its.after_events(done + 1).is_stuck(settings.rate)
+          or its.after_events(done).after_turns(time - 1, its).is_stuck(settings.rate) {
+        its.plan().is_stuck(settings.rate)
+      }
+    } by {
+      plan.ends_stuck(start.given(each), done)
     }
 
     // Turns in this same millisecond wait, since a later line of it may still cancel them.

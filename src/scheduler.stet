@@ -78,9 +78,8 @@ fn Scheduler.queue_all(edit self, interface: InterfaceId, ours: [AnswerId], now:
   proved require @is_sound() and @has_reached(now) and interface < @outboxes.size
   claim @is_for_same_replay(old self)
   claim if succeeds { @is_sound() and @has_reached(now) }
-  claim if succeeds {
-    @plan(interface) == (old self).plan(interface).after_query(ours, now)
-  }
+  spec planned = (old self).plan(interface).after_query(ours, now)
+  claim if succeeds { @plan(interface) == planned } else { planned.is_stuck(@settings.rate) }
 
   claim every other in 0..@outboxes.size {
     other == interface or @plan(other) == (old self).plan(other)
@@ -93,6 +92,12 @@ fn Scheduler.queue_all(edit self, interface: InterfaceId, ours: [AnswerId], now:
       other == interface or @plan(other) == (old self).plan(other)
     }
 
+    proof if (old self).plan(interface)
+        .after_query(ours[..done + 1], now)
+        .is_stuck(@settings.rate) {
+      plan.query_stays_stuck((old self).plan(interface), ours, done + 1, now, @settings.rate)
+    }
+
     @queue(interface, answer, now)
   }
 }
@@ -102,6 +107,7 @@ fn Scheduler.queue(edit self, interface: InterfaceId, answer: AnswerId, now: Mil
   claim @is_for_same_replay(old self)
   claim if succeeds { @is_sound() and @has_reached(now) }
   claim @plan(interface) == (old self).plan(interface).with_copy(answer, now)
+  claim if fails { @plan(interface).is_stuck(@settings.rate) }
   claim every other in 0..@outboxes.size {
     other == interface or @plan(other) == (old self).plan(other)
   }
@@ -128,6 +134,12 @@ fn Scheduler.take_turns(edit self, through: Int, set: any SuppressionSet) {
   proved require @can_rely_on(set, through)
   claim @is_for_same_replay(old self)
   claim if succeeds { @is_sound() and @has_reached(through + 1) }
+  claim if fails {
+    any each in 0..@outboxes.size {
+      (old self).plan(each).after_turns(through, @given(each)).is_stuck(@settings.rate)
+    }
+  }
+
   claim if succeeds {
     every each in 0..@outboxes.size {
       @plan(each) == (old self).plan(each).after_turns(through, @given(each))
@@ -142,6 +154,15 @@ fn Scheduler.take_turns(edit self, through: Int, set: any SuppressionSet) {
     invariant every each in 0..@outboxes.size {
       @plan(each).after_turns(through, @given(each))
         == (old self).plan(each).after_turns(through, @given(each))
+    }
+
+    spec next = @plan(turn.interface).after_turn(@given(turn.interface))
+    prove (old self).plan(turn.interface).after_turns(through, @given(turn.interface))
+      == next.after_turns(through, @given(turn.interface))
+    prove if next.is_stuck(@settings.rate) {
+      (old self).plan(turn.interface)
+        .after_turns(through, @given(turn.interface))
+        .is_stuck(@settings.rate)
     }
 
     @take_turn(turn.interface, set)
@@ -161,7 +182,7 @@ fn Scheduler.take_turn(edit self, interface: InterfaceId, set: any SuppressionSe
     other == interface or @plan(other) == (old self).plan(other)
   }
 
-  claim if succeeds { @is_sound() }
+  claim if succeeds { @is_sound() } else { @plan(interface).is_stuck(@settings.rate) }
   claim every entry in @schedule { entry.1.time <= first.time }
   claim if succeeds {
     every turn in @turns.items() { turn.time >= first.time }
