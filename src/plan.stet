@@ -1,9 +1,11 @@
 // What one interface should do with a log, said plainly, with no suppression set and no heap.
 // `replay.run` is proved to do just this. None of it is compiled.
+part plan_proofs
+
 import ./bucket { Millis, Rate }
-import ./log { Event }
+import ./log { Event, is_in_order }
 import ./outbox { Decision, Outcome, Pending }
-import ./rules { last_heard }
+import ./rules { Entry, asks_for, decisions_on, last_heard }
 import ./services { AnswerId }
 
 // All that an interface's decisions depend on.
@@ -91,48 +93,4 @@ pub spec fn Given.outcome(self, answer: AnswerId, now: Int) -> Outcome {
 // A copy is waiting, and the next token would come after the latest time that there is.
 pub spec fn Plan.is_stuck(self, rate: Rate) -> Bool {
   not @waiting.is_empty() and rate.first_token_at(@full_at) > Int.max_value()
-}
-
-pub proof fn query_stays_stuck(plan: Plan, ours: [AnswerId], done: Int, now: Millis, rate: Rate) {
-  require 0 <= done <= ours.size, plan.after_query(ours[..done], now).is_stuck(rate)
-  decreases ours.size
-  claim plan.after_query(ours, now).is_stuck(rate)
-
-  if done < ours.size {
-    query_stays_stuck(plan, ours[..ours.size - 1], done, now, rate)
-  }
-}
-
-pub proof fn log_stays_stuck(given: Given, done: Int) {
-  require 0 <= done <= given.events.size, given.after_events(done).is_stuck(given.rate)
-  decreases given.events.size - done
-  claim given.plan().is_stuck(given.rate)
-
-  if done < given.events.size {
-    event = given.events[done]
-    if event.message is :query(ours) {
-      query_stays_stuck(given.after_events(done), ours, 0, event.time, given.rate)
-    }
-
-    log_stays_stuck(given, done + 1)
-  }
-}
-
-// Wherever a plan gets stuck, it's still stuck at the end.
-pub proof fn ends_stuck(given: Given, done: Int) {
-  require 0 <= done < given.events.size
-  claim if given.after_events(done + 1).is_stuck(given.rate)
-      or given.after_events(done)
-        .after_turns(given.events[done].time - 1, given)
-        .is_stuck(given.rate) {
-    given.plan().is_stuck(given.rate)
-  }
-
-  event = given.events[done]
-  before = given.after_events(done).after_turns(event.time - 1, given)
-  if before.is_stuck(given.rate) and event.message is :query(ours) {
-    query_stays_stuck(before, ours, 0, event.time, given.rate)
-  }
-
-  if given.after_events(done + 1).is_stuck(given.rate) { log_stays_stuck(given, done + 1) }
 }

@@ -67,13 +67,56 @@ pub fn run(
     }
   }
 
+  // We never send an answer that was heard on its interface within the window.
+  claim if succeeds {
+    every entry in result {
+      rules.is_no_echo(entry, log.events, offered.answers, settings.window_ms)
+    }
+  }
+
+  // We only cancel one that was, and the time that's reported is that of such a hearing.
+  claim if succeeds {
+    every entry in result {
+      rules.is_fair_cancel(entry, log.events, offered.answers, settings.window_ms)
+    }
+  }
+
+  // No query is forgotten, and nothing is announced unasked.
+  claim if succeeds {
+    every event in log.events { rules.is_served(event, result) }
+  }
+
+  claim if succeeds {
+    every entry in result { rules.was_asked_for(entry, log.events) }
+  }
+
   // The schedule can't show which set was used, but `compare` reports its time under that name.
   claim if design is :hash { SortedList.new never called }
   claim if design is :sorted { HashTable.new never called }
 
-  match design {
+  schedule = match design {
     :hash => run_with(log, offered, settings, HashTable.new(settings.window_ms, key))
     :sorted => run_with(log, offered, settings, SortedList.new(settings.window_ms))
+  }
+
+  proof plans_keep_rules(schedule, log, offered, settings)
+  schedule
+}
+
+proof fn plans_keep_rules(schedule: [Entry], log: Log, offered: Services, settings: Settings) {
+  require follows_plans(schedule, log, offered, settings),
+    not runs_out_of_time(log, offered, settings)
+  claim every entry in schedule {
+    rules.is_no_echo(entry, log.events, offered.answers, settings.window_ms)
+      and rules.is_fair_cancel(entry, log.events, offered.answers, settings.window_ms)
+      and rules.was_asked_for(entry, log.events)
+  } by {
+    rules.is_listed(schedule, entry.0, entry.1)
+    plan.decision_is_right(given(log, offered, settings, entry.0), entry)
+  }
+
+  claim every event in log.events { rules.is_served(event, schedule) } by {
+    plan.query_is_served(given(log, offered, settings, event.interface), schedule, event)
   }
 }
 

@@ -2,6 +2,7 @@
 import ./bucket { Millis, Rate }
 import ./log { Event, InterfaceId }
 import ./outbox { Decision }
+import ./services { AnswerId }
 
 // A line of a schedule.
 pub type Entry = (InterfaceId, Decision)
@@ -62,6 +63,57 @@ pub spec fn last_heard(events: [Event], interface: Int, answer: [u8], now: Int) 
     max(event.time, earlier else 0)
   } else {
     earlier
+  }
+}
+
+// Another host gave the entry's answer on its interface, in the window that ends at its turn.
+spec fn suppresses(event: Event, entry: Entry, answers: [List<u8>], window_ms: Int) -> Bool {
+  (interface, decision) = entry
+  answers.get(Int(decision.answer)) is some(answer)
+    and is_hearing(event, interface, answer)
+    and decision.time - window_ms <= event.time <= decision.time
+}
+
+pub spec fn is_no_echo(entry: Entry, events: [Event], answers: [List<u8>], window_ms: Int) -> Bool {
+  if entry.1.outcome is :sent {
+    every event in events { not suppresses(event, entry, answers, window_ms) }
+  }
+}
+
+pub spec fn is_fair_cancel(
+  entry: Entry,
+  events: [Event],
+  answers: [List<u8>],
+  window_ms: Int,
+) -> Bool {
+  if entry.1.outcome is :canceled(heard_at) {
+    any event in events {
+      event.time == heard_at and suppresses(event, entry, answers, window_ms)
+    }
+  }
+}
+
+pub spec fn asks_for(event: Event, interface: Int, answer: AnswerId) -> Bool {
+  event.interface == interface and event.message is :query(ours) and ours.has(answer)
+}
+
+pub spec fn was_asked_for(entry: Entry, events: [Event]) -> Bool {
+  (interface, decision) = entry
+  decision.asked_at <= decision.time and any event in events {
+    event.time == decision.asked_at and asks_for(event, interface, decision.answer)
+  }
+}
+
+// If the event is a query, each of our answers to it has a turn at that time or later.
+pub spec fn is_served(event: Event, schedule: [Entry]) -> Bool {
+  if event.message is :query(ours) {
+    every answer in ours {
+      any entry in schedule {
+        entry.0 == event.interface
+          and entry.1.answer == answer
+          and entry.1.asked_at <= event.time <= entry.1.time
+      }
+    }
   }
 }
 
