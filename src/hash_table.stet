@@ -28,6 +28,10 @@ pub type HashTable { key: SecretKey, window_ms: Millis, entries: List<Entry>, sl
   }
   claim are_distinct(@entries)
   claim is_index(@slots, @entries)
+  claim used_count(@slots) == @entries.size <= @slots.size / 2
+  claim every method { @key == old @key }
+
+spec fn used_count(slots: [Slot]) -> Int { slots.count(slot => slot != empty) }
 
 spec fn is_power_of_two(n: Int) -> Bool { n > 0 and (n & (n - 1)) == 0 }
 
@@ -150,14 +154,18 @@ inline fn HashTable.find_slot(self, hash: u64, interface: InterfaceId, answer: [
 // Returns the first slot on the hash's path that's empty or that matches.
 inline fn probe(slots: [Slot], hash: u64, matches: fn(Slot) -> Bool) -> Int {
   require slots.size > 0
-  proved require is_power_of_two(slots.size)
+  proved require is_power_of_two(slots.size) and used_count(slots) < slots.size
+  claim terminates
   claim 0 <= result < slots.size and reaches(slots, hash, result)
   claim slots[result] == empty or matches(slots[result])
 
   mask = slots.size - 1
   var at = Int(hash & u64(mask))
   prove at == home(hash, slots.size) by { unfold home(hash, slots.size) }
+  spec free = slots.find_where(slot => slot == empty) else 0
+  prove slots[free] == empty
   while slots[at] != empty and not matches(slots[at]) {
+    decreases if at <= free { free - at } else { free + slots.size - at }
     invariant 0 <= at < slots.size
     invariant every passed in 0..slots.size {
       if is_between(home(hash, slots.size), passed, at) {
@@ -175,7 +183,7 @@ inline fn probe(slots: [Slot], hash: u64, matches: fn(Slot) -> Bool) -> Int {
 // Drops the expired entries, and grows or shrinks the table until it's at most a quarter full. As
 // many adds as there are entries left can then come before the next rebuild.
 fn HashTable.rebuild(edit self, now: Millis) {
-  claim @window_ms == old @window_ms
+  claim @window_ms == old @window_ms and @entries.size < @slots.size / 2
   claim every entry in @entries { (old @entries).has(entry) }
   claim every entry in old @entries { now - entry.heard.time > @window_ms or @entries.has(entry) }
 
@@ -190,7 +198,7 @@ fn HashTable.rebuild(edit self, now: Millis) {
 
   var slots = List.filled(slot_count, empty)
   for index, entry in @entries {
-    invariant slots.size == slot_count
+    invariant slots.size == slot_count and used_count(slots) == index
     invariant is_index(slots, @entries[..index])
 
     at = probe(slots, entry.hash, _ => false)

@@ -90,6 +90,8 @@ pub fn run(
     every entry in result { rules.was_asked_for(entry, log.events) }
   }
 
+  claim terminates
+
   // The schedule can't show which set was used, but `compare` reports its time under that name.
   claim if design is :hash { SortedList.new never called }
   claim if design is :sorted { HashTable.new never called }

@@ -120,6 +120,12 @@ fn Scheduler.queue(edit self, interface: InterfaceId, answer: AnswerId, now: Mil
   }
 }
 
+spec fn Scheduler.waiting_count(self) -> Int {
+  claim result >= 0
+
+  @outboxes.sum(outbox => outbox.waiting().size)
+}
+
 // The set is right at any time from the next turn up to `through`.
 spec fn Scheduler.can_rely_on(self, set: any SuppressionSet, through: Int) -> Bool {
   every turn in @turns.items() {
@@ -132,6 +138,7 @@ fn Scheduler.take_turns(edit self, through: Int, set: any SuppressionSet) {
   proved require every entry in @schedule { entry.1.time <= through }
   proved require set.window() == @settings.window_ms
   proved require @can_rely_on(set, through)
+  claim terminates
   claim @is_for_same_replay(old self)
   claim if succeeds { @is_sound() and @has_reached(through + 1) }
   claim if fails {
@@ -147,6 +154,7 @@ fn Scheduler.take_turns(edit self, through: Int, set: any SuppressionSet) {
   }
 
   while @turns.peek() is some(turn) and turn.time <= through {
+    decreases @waiting_count()
     invariant @is_for_same_replay(old self)
     invariant @is_sound()
     invariant every entry in @schedule { entry.1.time <= through }
@@ -183,6 +191,7 @@ fn Scheduler.take_turn(edit self, interface: InterfaceId, set: any SuppressionSe
   }
 
   claim if succeeds { @is_sound() } else { @plan(interface).is_stuck(@settings.rate) }
+  claim @waiting_count() < (old self).waiting_count()
   claim every entry in @schedule { entry.1.time <= first.time }
   claim if succeeds {
     every turn in @turns.items() { turn.time >= first.time }
@@ -221,7 +230,7 @@ fn Scheduler.decide(edit self, interface: InterfaceId, set: any SuppressionSet) 
   proved require set.window() == @settings.window_ms
     and is_up_to_date(set, @log.events, before.due_at())
   claim succeeds and @is_for_same_replay(old self) and @turns == old @turns
-  claim @keeps_buckets()
+  claim @keeps_buckets() and @waiting_count() < (old self).waiting_count()
   claim @plan(interface) == (old self).plan(interface).after_turn(@given(interface))
   claim every other in 0..@outboxes.size {
     other == interface
