@@ -63,12 +63,6 @@ spec fn reaches(slots: [Slot], hash: u64, at: Int) -> Bool {
   }
 }
 
-// Filling an empty slot cuts no search short.
-proof fn still_leads_to(slots: [Slot], hash: u64, index: Int, at: Int, slot: Slot) {
-  require leads_to(slots, hash, index), 0 <= at < slots.size, slots[at] == empty
-  claim leads_to(slots.with_item_at(at, slot), hash, index)
-}
-
 // Where a search for the hash starts.
 spec fn home(hash: u64, slot_count: Int) -> Int {
   opaque
@@ -161,7 +155,6 @@ inline fn probe(slots: [Slot], hash: u64, matches: fn(Slot) -> Bool) -> Int {
 
   mask = slots.size - 1
   var at = Int(hash & u64(mask))
-  prove at == home(hash, slots.size) by { unfold home(hash, slots.size) }
   spec free = slots.find_where(slot => slot == empty) else 0
   prove slots[free] == empty
   while slots[at] != empty and not matches(slots[at]) {
@@ -190,11 +183,7 @@ fn HashTable.rebuild(edit self, now: Millis) {
   @entries.retain(entry => is_recent(entry.heard.time, now, @window_ms))
 
   var slot_count: Size = min_slots
-  while slot_count < 4 * @entries.size {
-    invariant is_power_of_two(slot_count)
-
-    slot_count *= 2
-  }
+  while slot_count < 4 * @entries.size { slot_count *= 2 }
 
   var slots = List.filled(slot_count, empty)
   for index, entry in @entries {
@@ -202,12 +191,9 @@ fn HashTable.rebuild(edit self, now: Millis) {
     invariant is_index(slots, @entries[..index])
 
     at = probe(slots, entry.hash, _ => false)
-    spec before = slots
     slots[at] = Slot { tag: tag_of(entry.hash), entry: u32(index) }
     prove leads_to(slots, entry.hash, index)
-    prove every done in 0..index { leads_to(slots, @entries[done].hash, done) } by {
-      still_leads_to(before, @entries[done].hash, done, at, slots[at])
-    }
+    prove every done in 0..index { leads_to(slots, @entries[done].hash, done) }
   }
 
   @slots = slots

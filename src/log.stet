@@ -25,7 +25,6 @@ pub spec fn is_in_order(events: [Event]) -> Bool {
 pub fn Log.parse(input: [u8], offered: Services) -> Log {
   var ids = Map<List<u8>, InterfaceId>(), events = List<Event>()
   for line in lines.of(input) {
-    invariant is_in_order(events)
     invariant every _, id in ids { id < ids.size }
     invariant every event in events { event.interface < ids.size }
 

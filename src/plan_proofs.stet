@@ -1,4 +1,4 @@
-// Why a plan keeps the rules.
+// Why a plan keeps the rules, and why one that runs out of time never recovers.
 part of plan
 
 // A query on this interface, at this time, asked for the answer.
@@ -124,11 +124,6 @@ pub proof fn query_is_served(given: Given, schedule: [Entry], event: Event) {
   claim rules.is_served(event, schedule)
 
   plan_keeps_rules(given)
-  prove every decision in given.plan().decided {
-    any entry in schedule { entry.0 == given.interface and entry.1 == decision }
-  } by {
-    rules.is_listed(schedule, given.interface, decision)
-  }
 }
 
 pub proof fn query_stays_stuck(plan: Plan, ours: [AnswerId], done: Int, now: Millis, rate: Rate) {

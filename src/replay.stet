@@ -18,6 +18,7 @@ pub type Schedule = List<(InterfaceId, Decision)>
 
 pub type Design = hash | sorted
 
+// What the interface's plan is made from.
 pub spec fn given(log: Log, offered: Services, settings: Settings, interface: Int) -> Given {
   Given {
     interface,
@@ -57,6 +58,7 @@ pub fn run(
   design: Design,
   key: SecretKey,
 ) -> Schedule {
+  // Each interface does just what src/plan.stet says.
   claim if succeeds { follows_plans(result, log, offered, settings) }
   claim fails == runs_out_of_time(log, offered, settings)
 
@@ -113,7 +115,6 @@ proof fn plans_keep_rules(schedule: [Entry], log: Log, offered: Services, settin
       and rules.is_fair_cancel(entry, log.events, offered.answers, settings.window_ms)
       and rules.was_asked_for(entry, log.events)
   } by {
-    rules.is_listed(schedule, entry.0, entry.1)
     plan.decision_is_right(given(log, offered, settings, entry.0), entry)
   }
 
@@ -177,10 +178,12 @@ fn run_with(
       scheduler.plan(each) == start.given(each).after_events(done)
     }
 
+    // The set hasn't seen the rest of the log, but nothing in it is early enough to matter yet.
     prove every later in now..time { is_up_to_date(set, log.events, later) } by {
       suppression.stays_up_to_date(set, log.events, done, now, later)
     }
 
+    // If this event makes the replay fail, no later one could have saved it.
     prove every each in 0..log.interfaces.size {
       spec its = start.given(each)
       if its.after_events(done + 1).is_stuck(settings.rate)
@@ -200,6 +203,7 @@ fn run_with(
     }
   }
 
+  // The set has now seen the whole log.
   prove every later in now..=Int.max_value() { is_up_to_date(set, log.events, later) } by {
     suppression.stays_up_to_date(set, log.events, log.events.size, now, later)
   }

@@ -5,6 +5,7 @@ data Turn { time: Millis, interface: InterfaceId }
 
 fn is_before(a: Turn, b: Turn) -> Bool { (a.time, a.interface) < (b.time, b.interface) }
 
+// Only claims read `log`.
 type Scheduler {
   log: read Log,
   offered: read Services,
@@ -86,7 +87,6 @@ fn Scheduler.queue_all(edit self, interface: InterfaceId, ours: [AnswerId], now:
   }
 
   for done, answer in ours {
-    invariant @is_for_same_replay(old self) and @is_sound() and @has_reached(now)
     invariant @plan(interface) == (old self).plan(interface).after_query(ours[..done], now)
     invariant every other in 0..@outboxes.size {
       other == interface or @plan(other) == (old self).plan(other)
@@ -155,9 +155,9 @@ fn Scheduler.take_turns(edit self, through: Int, set: any SuppressionSet) {
 
   while @turns.peek() is some(turn) and turn.time <= through {
     decreases @waiting_count()
-    invariant @is_for_same_replay(old self)
+
+    // Each turn keeps the scheduler sound, and is one step of its interface's plan.
     invariant @is_sound()
-    invariant every entry in @schedule { entry.1.time <= through }
     invariant @can_rely_on(set, through)
     invariant every each in 0..@outboxes.size {
       @plan(each).after_turns(through, @given(each))
@@ -167,16 +167,9 @@ fn Scheduler.take_turns(edit self, through: Int, set: any SuppressionSet) {
     spec next = @plan(turn.interface).after_turn(@given(turn.interface))
     prove (old self).plan(turn.interface).after_turns(through, @given(turn.interface))
       == next.after_turns(through, @given(turn.interface))
-    prove if next.is_stuck(@settings.rate) {
-      (old self).plan(turn.interface)
-        .after_turns(through, @given(turn.interface))
-        .is_stuck(@settings.rate)
-    }
 
     @take_turn(turn.interface, set)
   }
-
-  proof heap_root_is_minimum(@turns.items(), is_before)
 }
 
 // Takes the first of the turns, which is the interface's.
@@ -248,13 +241,11 @@ fn Scheduler.decide(edit self, interface: InterfaceId, set: any SuppressionSet) 
   answer = @offered.answers[outbox.next_answer()]
   last_heard = set.last_heard(interface, answer)
   spec truth = rules.last_heard(@log.events, interface, answer, before.due_at())
-  prove if last_heard is some(time) { truth == time }
   prove if truth is some(time) and before.due_at() - time <= @settings.window_ms {
     set.holds(Heard { interface, answer, time })
   }
 
   decision = outbox.take_turn(last_heard, @settings.window_ms)
-  prove decision.outcome == @given(interface).outcome(decision.answer, decision.time)
   @schedule.push((interface, decision))
   prove decisions_on(@schedule, interface) == decisions_on(old @schedule, interface) + [decision]
 }

@@ -73,11 +73,6 @@ fn SortedList.sweep(edit self, now: Millis) {
 
   var kept = List<Heard>()
   for at, index in @order {
-    invariant every heard in kept { @entries.has(heard) }
-    invariant every done in 0..at {
-      now - @entries[@order[done]].time > @window_ms or kept.has(@entries[@order[done]])
-    }
-
     invariant every later in 0..kept.size {
       every earlier in 0..later { sorts_before(kept[earlier], kept[later]) }
     }
