@@ -10,6 +10,9 @@ import ./services { Services }
 pub fn run(log: Log, offered: Services, settings: Settings, key: SecretKey) -> Text {
   claim if succeeds { agreed_schedule returned _ }
 
+  // What's timed is a replay with the user's settings.
+  claim before timing.inputs_with_size<Settings>(values, _, _) { values == [settings] }
+
   schedule = agreed_schedule(log, offered, settings, key)
 
   // The settings are the timed input, so that the compiler can't reuse one call's result.

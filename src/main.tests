@@ -54,6 +54,7 @@ test "compare checks that the designs agree, and has a row for each" with scenar
 
     lines = result.stdout.lines()
     expect lines[0] == "5 events, and both designs agree: 6 sent, 1 canceled"
+    expect lines[1].ends_with(" against sorted")
     expect lines[2].starts_with("hash ") and lines[3].starts_with("sorted ")
 
     // The simulated clock stands still, so the timings come with a warning.

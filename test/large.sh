@@ -29,3 +29,15 @@ head -n 100000 log | "$PROGRAM" compare "$examples/services.txt" - > timings
 grep -q '^100,000 events, and both designs agree' timings
 grep -q '^hash .*events/s' timings
 grep -q '^sorted .*events/s' timings
+
+# Each row's rate times its time is the number of events, give or take their rounding.
+awk '
+  BEGIN {
+    unit["s"] = 1; unit["ms"] = 1e-3; unit["us"] = 1e-6
+    unit["events/s"] = 1; unit["kevents/s"] = 1e3; unit["Mevents/s"] = 1e6; unit["Gevents/s"] = 1e9
+  }
+  $1 == "hash" || $1 == "sorted" {
+    events = $2 * unit[$3] * $8 * unit[$9]
+    if (events < 98000 || events > 102000) { print "wrong rate: " $0; wrong++ }
+  }
+  END { exit wrong }' timings
