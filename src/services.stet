@@ -25,6 +25,9 @@ spec fn is_index(by_service: Map<List<u8>, List<AnswerId>>, answers: [List<u8>])
 
 // Returns the service that an answer is for, or none if it isn't of the form SERVICE=DETAILS.
 pub fn service_of(answer: [u8]) -> [u8]? {
+  spec end = answer.find_where(byte => byte == '=') else 0
+  claim if 0 < end < answer.size - 1 { result == answer[..end] } else { result is none }
+
   (service, details) = answer.cut('=')
   if service.is_empty() or (try details).is_empty() { none } else { service }
 }
