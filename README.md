@@ -56,19 +56,40 @@ TIME is in whole milliseconds. Names and answers are compared byte for byte. Bot
 blank lines, and comment lines that begin with `#`.
 
 ## What's checked
-**Proved,** for one interface (src/bucket.stet and src/outbox.stet):
+**Proved,** of the whole schedule, for every log and setting and with either design (`run` in
+src/replay.stet):
+- An answer is never sent if it was heard on that interface within the window. It's canceled only if
+  it was, and the time that's given is that of the latest such hearing.
+- Over any stretch of time, an interface sends at most one bucketful, plus one answer for each refill
+  time.
+- Each of a query's answers is sent or canceled, no earlier than the query, and nothing is announced
+  that wasn't asked for.
+- Each interface makes exactly the decisions of a plain description, src/plan.stet: its copies go in
+  the order that they were queued, each as soon as the bucket holds a token. They're listed by time,
+  and then by interface.
+- The sorted list and the hash table give the same schedule, whatever the key.
+- A replay always ends. It's refused only if a copy would have to wait past the latest time, and
+  then both designs refuse it.
+
+**Proved,** of the parts:
 - An answer is sent only when the bucket holds a token, and it uses exactly one. A canceled answer
-  uses none.
-- A bucket never holds more than its capacity. Over any stretch of time, an interface sends at most
-  one bucketful, plus one answer for each refill time.
-- At its turn, a copy is canceled if, and only if, it was last heard within the window. Finding when
-  it was last heard is only tested.
+  uses none. A bucket never holds more than its capacity.
+- A log that's accepted is in order of time. Looking up a service gives all of the answers that were
+  read for it, and no others.
+- `--set` runs the design that it names. `compare` checks one design against the other, and puts
+  each one's name on its own time.
+- Every hash table is keyed with random bytes that were drawn in that run.
+
+The proofs of the schedule start from the events and settings that were read, and stop before it's
+printed. They say nothing about a run that panics or runs out of memory.
 
 **Only tested:**
-- Both designs find what was heard, and make the same decisions. Each is compared with a slow model
-  on generated logs, and with a separate check on a log of a million lines.
-- No query is forgotten, and each turn comes in order and as soon as the bucket allows.
-- Reading the files and options, and printing the report.
+- Reading the files and options, the defaults, and printing the report. The whole command is
+  compared with a slow model on generated logs, and each decision on a log of a million lines is
+  checked separately.
+- That no input makes it panic.
+- That both sets drop old answers, so that their size follows the window and not the log.
+- The rest of `compare`'s table, such as its baseline and its rates.
 
-**Checked at run time:** `compare` replays its log with both designs first, and stops with a panic
-if any decision differs.
+**Checked at run time:** `compare` still replays its log with both designs first, and stops with a
+panic if any decision differs. Either set panics if it has to hold more than 2^32 answers.
