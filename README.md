@@ -60,16 +60,16 @@ blank lines, and comment lines that begin with `#`.
 src/replay.stet):
 - An answer is never sent if it was heard on that interface within the window. It's canceled only if
   it was, and the time that's given is that of the latest such hearing.
-- Over any stretch of time, an interface sends at most one bucketful, plus one answer for each refill
-  time.
+- Over any stretch of time, an interface sends at most one bucketful, plus one answer for each
+  refill time.
 - Each of a query's answers is sent or canceled, no earlier than the query, and nothing is announced
   that wasn't asked for.
 - Each interface makes exactly the decisions of a plain description, src/plan.stet: its copies go in
   the order that they were queued, each as soon as the bucket holds a token. They're listed by time,
   and then by interface.
 - The sorted list and the hash table give the same schedule, whatever the key.
-- A replay always ends. It's refused only if a copy would have to wait past the latest time, and
-  then both designs refuse it.
+- A replay always ends. Once a log has been read, it's refused only if a copy would have to wait
+  past the latest time, and then both designs refuse it.
 
 **Proved,** of the parts:
 - An answer is sent only when the bucket holds a token, and it uses exactly one. A canceled answer
