@@ -83,6 +83,15 @@ test "bad input exits with 1, names its file and line, and prints no schedule" w
   })
 }
 
+test "a file whose lines end in CR alone isn't taken for one long comment" with scenarios {
+  with_tool(() => {
+    expect run_command("replay ours -", input: "# a capture\r0 e query scan\r") == CommandResult {
+      exit_code: 1,
+      stderr: "suppressor: -: line 1: lines must end in LF or CR LF, and not in CR alone\n",
+    }
+  })
+}
+
 test "a missing file exits with 2" with scenarios {
   with_tool(() => {
     expect run_command("replay ours x")
