@@ -53,7 +53,7 @@ which is `-` for standard input, has two kinds of line, in order of time:
     TIME INTERFACE answer SERVICE=DETAILS
 
 TIME is in whole milliseconds. Names and answers are compared byte for byte. Both files may have
-blank lines, and comment lines that begin with `#`.
+blank lines, and comment lines that begin with `#`. Lines end in LF or CR LF.
 
 ## What's checked
 **Proved,** of the whole schedule, for every log and setting and with either design (`run` in

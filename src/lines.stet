@@ -6,6 +6,7 @@ pub table Problem | message: LogLine {
   out_of_order    | "the time is earlier than the one before it"
   bad_query       | "a query names just a service, with no ="
   bad_answer      | "an answer is one word, SERVICE=DETAILS"
+  lone_cr         | "lines must end in LF or CR LF, and not in CR alone"
 }
 
 pub data BadLine { number: Int, problem: Problem }
@@ -28,13 +29,17 @@ pub fn of(input: [u8]) -> Lines {
 }
 
 pub Lines is Iterator {
-  fn next(edit self) -> Line? {
+  fn next(edit self) -> Line? fails BadLine {
     loop {
       (whole, rest) = (try @rest).cut('\n')
       @rest = rest
       @number += 1
-      text = whole.trim()
-      if not text.is_empty() and text[0] != '#' { return Line { number: @number, text } }
+      line = Line { number: @number, text: whole.trim() }
+      if line.text.is_empty() { continue }
+      if line.text[0] != '#' { return line }
+
+      // The comment would hide the lines that were meant to come after it.
+      if line.text.has('\r') { fail line.bad(:lone_cr) }
     }
   }
 }
