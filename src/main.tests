@@ -1,5 +1,5 @@
 // These tests run the real main on a simulated machine.
-import server/scenarios { CommandResult, run_command, start_command }
+import server/scenarios { CommandResult, run_command, start_command, write_file }
 import ./model { Line, Row, Rules, our_answers }
 
 const example_services: [u8] = embed "../examples/services.txt"
@@ -88,6 +88,20 @@ test "a file whose lines end in CR alone isn't taken for one long comment" with 
     expect run_command("replay ours -", input: "# a capture\r0 e query scan\r") == CommandResult {
       exit_code: 1,
       stderr: "suppressor: -: line 1: lines must end in LF or CR LF, and not in CR alone\n",
+    }
+  })
+}
+
+test "an answer of ours isn't lost to bytes that an editor doesn't show" with scenarios {
+  (file, line_number) = each(
+    ("\u{feff}print=a\n\u{feff}scan=a\n", 2),     // two files that were joined
+    ("s\u{0}c\u{0}a\u{0}n\u{0}=\u{0}a\u{0}", 1),  // UTF-16
+  )
+  with_tool(() => {
+    write_file("odd", file)
+    expect run_command("replay odd office") == CommandResult {
+      exit_code: 1,
+      stderr: "suppressor: odd: line {line_number}: there's a zero byte or a stray byte-order mark\n",
     }
   })
 }
