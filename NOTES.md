@@ -30,5 +30,7 @@
 - A copy that will be canceled still waits for its turn, but delays nothing behind it.
 - What we send doesn't count as heard, so a repeated query gets a repeated answer.
 - An answer that's listed twice in the services file is offered once.
+- A file may begin with a UTF-8 byte-order mark. One of our answers or a comment is refused if it
+  has a later mark, a zero byte or a CR inside it. What other hosts sent may have marks and zeros.
 - The replay goes on past the log's last line, until nothing is pending.
 - Times are whole milliseconds from 0 to 2^63 - 1. A replay that would need a later one is refused.

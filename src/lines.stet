@@ -7,6 +7,7 @@ pub table Problem | message: LogLine {
   bad_query       | "a query names just a service, with no ="
   bad_answer      | "an answer is one word, SERVICE=DETAILS"
   lone_cr         | "lines must end in LF or CR LF, and not in CR alone"
+  hidden_bytes    | "there's a zero byte or a stray byte-order mark"
 }
 
 pub data BadLine { number: Int, problem: Problem }
@@ -20,6 +21,11 @@ const byte_order_mark: [u8] = [0xef, 0xbb, 0xbf]
 pub data Line { number: Int, text: [u8] }
 
 pub fn Line.bad(self, problem: Problem) -> BadLine { BadLine { number: @number, problem } }
+
+// An editor doesn't show these bytes. They're a sign of UTF-16, or of files that were joined.
+pub fn Line.refuse_hidden_bytes(self) {
+  if @text.has(0) or @text.contains(byte_order_mark) { fail @bad(:hidden_bytes) }
+}
 
 // Goes through the lines, trimmed, apart from blank ones and those that begin with #.
 pub type Lines { rest: [u8]?, number: Int = 0 }
@@ -40,6 +46,7 @@ pub Lines is Iterator {
 
       // The comment would hide the lines that were meant to come after it.
       if line.text.has('\r') { fail line.bad(:lone_cr) }
+      line.refuse_hidden_bytes()
     }
   }
 }

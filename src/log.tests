@@ -24,6 +24,17 @@ test "another host's answer needn't be UTF-8" {
   expect events(concat(["1 eth0 answer print=", [0xff]])).size == 1
 }
 
+test "another host's odd bytes don't spoil the log" {
+  expect events("1 eth0 answer print=\u{0}\u{feff}\n2 eth0 query \u{0}\u{feff}").size == 2
+}
+
+test "a comment can't hide the first line of a log that was joined on" {
+  expect events("# no line end\u{feff}0 eth0 query print") fails BadLine {
+    number: 1,
+    problem: :hidden_bytes,
+  }
+}
+
 test "the latest time" {
   expect events("9223372036854775807 e answer a=b") == ["9223372036854775807 e#0 a=b"]
 }

@@ -38,6 +38,7 @@ pub fn Services.parse(input: [u8]) -> Services {
   for line in lines.of(input) {
     invariant is_index(services.by_service, services.answers)
 
+    line.refuse_hidden_bytes()
     answer = line.text
     if answer.words().count() > 1 { fail line.bad(:bad_answer) }
     service = service_of(answer) else fail line.bad(:bad_answer)
