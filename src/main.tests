@@ -140,7 +140,12 @@ fn replayed(log: [Line], rules: Rules, set: Str) -> List<Row> {
     "--capacity {rules.capacity} --refill-ms {rules.refill_ms} --window-ms {rules.window_ms}"
   result = run_command("replay model - --set {set} {options}", input: input.join("\n"))
   expect result.exit_code == 0
-  result.stdout.lines().map(parse_row)
+
+  rows = result.stdout.lines().map(parse_row)
+  sent = rows.count(row => row.heard is none)
+  canceled = rows.count(row => row.heard is not none)
+  expect result.stderr == "{sent} sent, {canceled} canceled\n"
+  rows
 }
 
 fn parse_row(text: Str) -> Row {

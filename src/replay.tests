@@ -48,7 +48,13 @@ test "an answer heard in the same millisecond cancels ours, and one heard later 
 }
 
 test "a similar answer, or one on another interface, cancels nothing" {
-  heard = each("w answer scan=a", "e answer scan=A", "e answer scan=aa", "e answer print=a")
+  heard = each(
+    "w answer scan=a",
+    "E answer scan=a",
+    "e answer scan=A",
+    "e answer scan=aa",
+    "e answer print=a",
+  )
   expect replayed("0 {heard}\n0 e query scan", slow) == ["0 e sent scan=a asked 0"]
 }
 
