@@ -9,6 +9,7 @@ import ./services { Services }
 // Returns a report for the user. Reading the log and writing the schedule aren't timed.
 pub fn run(log: Log, offered: Services, settings: Settings, key: SecretKey) -> Text {
   claim if succeeds { agreed_schedule returned _ }
+  claim before agreed_schedule(_, _, given, _) { given == settings }
 
   // What's timed is a replay with the user's settings.
   claim before timing.inputs_with_size<Settings>(values, _, _) { values == [settings] }

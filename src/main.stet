@@ -75,6 +75,8 @@ fn print_result(command: Command, log: Log, offered: Services, settings: Setting
     if command is :replay(_, _, chosen) { design == chosen.set }
   }
 
+  claim before compare.run(_, _, given, _) { given == settings }
+
   key = hash_table.random_key()
   match command {
     :replay(_, _, chosen) => {
