@@ -3,13 +3,21 @@
 ## Open questions about the spec
 - **Where is the suppression window measured from?** It looks back from the moment when our copy
   would be sent, and includes both ends. So an answer that's heard while a copy waits doesn't cancel
-  it if the copy then waits for longer than the window.
+  it if the copy then waits for longer than the window. That happens with the default settings: if
+  12 answers are asked for at 0 ms and another host gives the last one at 10 ms, we still send it,
+  at 1400 ms. The alternative is to cancel a waiting copy as soon as its answer is heard.
 - **What's the log's format?** The spec gives none, so README.md defines one. Every answer in a log
   counts as another host's, so a recording has to leave out our own.
 - **Do we announce without being asked?** No. The log has only queries and answers, so each
   announcement is the reply to a query. To model an unprompted one, add a query to the log.
 - **May a log's times go backward,** as when captures of several interfaces are joined? No. Such a
   log is refused, since sorting it quietly could hide a clock that was reset.
+- **Should a last line with no line end be refused?** It's accepted, since files that are written by
+  hand often end so. But a log that's cut off within its last word then goes unnoticed, and that
+  query or answer is taken for a different one.
+- **How many interfaces and answers must it handle?** It's built for the spec's "several"
+  interfaces. Each one takes a byte for each of our answers, so 50,000 of both take 2.4 GB. A query
+  also goes through all of its service's answers, even those that are already waiting.
 
 ## Rules that must always hold
 1. Nothing is sent on an interface unless its bucket holds a token, and each send uses one.

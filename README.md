@@ -39,7 +39,7 @@ The totals go to standard error. `compare` times whole replays, without the read
 | `--set hash`, `--set sorted` | hash | The design that `replay` uses |
 
 It exits with 1 for a mistake in the input, 2 for a wrong option or a file that can't be read, and 3
-if output was lost.
+if output was lost. If its reader goes away, as with `| head`, `replay` ends quietly with 141.
 
 The log is held in memory. Ten million lines (370 MB) take about 3 seconds and 800 MB with the hash
 table. The sorted list slows down as the window holds more different answers, and `compare` runs
@@ -76,8 +76,8 @@ src/replay.stet):
   uses none. A bucket never holds more than its capacity.
 - A log that's accepted is in order of time. Looking up a service gives all of the answers that were
   read for it, and no others.
-- `--set` runs the design that it names. `compare` checks one design against the other, and puts
-  each one's name on its own time.
+- `--set` runs the design that it names. `compare` checks one design against the other, with the
+  settings that were read, and puts each one's name on its own time.
 - Every hash table is keyed with random bytes that were drawn in that run.
 
 The proofs of the schedule start from the events and settings that were read, and stop before it's
@@ -87,9 +87,14 @@ printed. They say nothing about a run that panics or runs out of memory.
 - Reading the files and options, the defaults, and printing the report. The whole command is
   compared with a slow model on generated logs, and each decision on a log of a million lines is
   checked separately.
+- That a file is read in full or refused, whether it has other line ends, is in UTF-16 or has
+  byte-order marks.
 - That no input makes it panic.
 - That both sets drop old answers, so that their size follows the window and not the log.
 - The rest of `compare`'s table, such as its baseline and its rates.
+
+**Not checked:** `compare` is proved to hand the user's settings to the timing library, but not to
+use them unchanged in the replays that are timed.
 
 **Checked at run time:** `compare` still replays its log with both designs first, and stops with a
 panic if any decision differs. Either set panics if it has to hold more than 2^32 answers.
