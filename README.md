@@ -55,6 +55,9 @@ which is `-` for standard input, has two kinds of line, in order of time:
 TIME is in whole milliseconds. Names and answers are compared byte for byte. Both files may have
 blank lines, and comment lines that begin with `#`. Lines end in LF or CR LF.
 
+The last line needs no line end, so **a log that's cut off inside its last word can't be noticed.**
+That query or answer is taken for a different one.
+
 ## What's checked
 **Proved,** of the whole schedule, for every log and setting and with either design (`run` in
 src/replay.stet):
@@ -76,8 +79,9 @@ src/replay.stet):
   uses none. A bucket never holds more than its capacity.
 - A log that's accepted is in order of time. Looking up a service gives all of the answers that were
   read for it, and no others.
-- `--set` runs the design that it names. `compare` checks one design against the other, with the
-  settings that were read, and puts each one's name on its own time.
+- `--set` runs the design that it names. `compare` checks one design against the other, and puts
+  each one's name on its own time. All of its replays, timed or not, have the settings that were
+  read.
 - Every hash table is keyed with random bytes that were drawn in that run.
 
 The proofs of the schedule start from the events and settings that were read, and stop before it's
@@ -92,9 +96,6 @@ printed. They say nothing about a run that panics or runs out of memory.
 - That no input makes it panic.
 - That both sets drop old answers, so that their size follows the window and not the log.
 - The rest of `compare`'s table, such as its baseline and its rates.
-
-**Not checked:** `compare` is proved to hand the user's settings to the timing library, but not to
-use them unchanged in the replays that are timed.
 
 **Checked at run time:** `compare` still replays its log with both designs first, and stops with a
 panic if any decision differs. Either set panics if it has to hold more than 2^32 answers.

@@ -11,8 +11,9 @@ pub fn run(log: Log, offered: Services, settings: Settings, key: SecretKey) -> T
   claim if succeeds { agreed_schedule returned _ }
   claim before agreed_schedule(_, _, given, _) { given == settings }
 
-  // What's timed is a replay with the user's settings.
+  // Every replay has the user's settings, including those that are timed.
   claim before timing.inputs_with_size<Settings>(values, _, _) { values == [settings] }
+  claim before replay.run(_, _, given, _, _) { given == settings }
 
   schedule = agreed_schedule(log, offered, settings, key)
 

@@ -63,6 +63,17 @@ test "compare checks that the designs agree, and has a row for each" with scenar
   })
 }
 
+// With the default window, both answers would need a token, and the replay would be refused.
+test "the replays that compare times have the user's window" with scenarios {
+  end = Int.max_value()
+  with_tool(() => {
+    input = "{end - 3000} e answer print=desk-7:631\n{end} e query print"
+    result = run_command("compare ours - --capacity 1 --window-ms 5000", input: input)
+    expect result.exit_code == 0
+    expect result.stdout.starts_with("2 events, and both designs agree: 1 sent, 1 canceled\n")
+  })
+}
+
 test "bad input exits with 1, names its file and line, and prints no schedule" with scenarios {
   with_tool(() => {
     expect run_command("replay ours -", input: "5 e query scan\n4 e query scan") == CommandResult {
