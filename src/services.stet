@@ -6,8 +6,15 @@ pub type AnswerId = index of Services.answers
 pub type Services {
   pub readonly answers: List<List<u8>>,
   by_service: Map<List<u8>, List<AnswerId>>,
+  ids: Map<List<u8>, AnswerId>,
 }
   claim is_index(@by_service, @answers)
+  claim has_each_id(@ids, @answers)
+
+spec fn has_each_id(ids: Map<List<u8>, AnswerId>, answers: [List<u8>]) -> Bool {
+  (every answer, id in ids { Int(id) < answers.size and answers[Int(id)] == answer })
+    and every index, answer in answers { ids.get(answer) is some(id) and Int(id) == index }
+}
 
 // Each answer is listed under its service, and nothing else is.
 spec fn is_index(by_service: Map<List<u8>, List<AnswerId>>, answers: [List<u8>]) -> Bool {
@@ -34,18 +41,20 @@ pub fn service_of(answer: [u8]) -> [u8]? {
 
 // Reads a services file, which has one answer on each line.
 pub fn Services.parse(input: [u8]) -> Services {
-  var services = Services { answers: [], by_service: Map() }, seen = Set<List<u8>>()
+  var services = Services { answers: [], by_service: Map(), ids: Map() }
   for line in lines.of(input) {
     invariant is_index(services.by_service, services.answers)
+    invariant has_each_id(services.ids, services.answers)
 
     line.refuse_hidden_bytes()
     answer = line.text
     if answer.words().count() > 1 { fail line.bad(:bad_answer) }
     service = service_of(answer) else fail line.bad(:bad_answer)
-    if seen.add(answer) {
+    if not services.ids.has(answer) {
       services.answers.push(answer)
       id = AnswerId.at(services.answers, services.answers.size - 1)
       services.by_service.get_or_insert(service, []).push(id)
+      services.ids[answer] = id
     }
   }
 
@@ -67,4 +76,14 @@ pub fn Services.answers_for(self, service: [u8]) -> [AnswerId] {
   }
 
   @by_service.get(service) else []
+}
+
+// Returns which of our answers is identical to this one, if any is.
+pub fn Services.id_of(self, answer: [u8]) -> AnswerId? {
+  claim if result is some(id) { Int(id) < @answers.size }
+  claim every index, ours in @answers {
+    (ours == answer) == (result is some(id) and Int(id) == index)
+  }
+
+  @ids.get(answer)
 }

@@ -13,6 +13,13 @@ test "a service has all of its answers, in order and once each" {
   expect answers("", "print").is_empty()
 }
 
+test "an answer is ours only if it's identical to one of ours" {
+  services = Services.parse("print=b\nscan=a\nprint=b")
+  expect services.id_of("print=b") == services.answers_for("print")[0]
+  expect services.id_of("scan=a") == services.answers_for("scan")[0]
+  expect services.id_of(each("scan=A", "scan=aa", "scan=", "print=a")) is none
+}
+
 test "comments, blank lines, CR LF and a byte-order mark are passed over" {
   expect answers("\u{feff}print=a\r\n\r\n# print=b\r\n\tprint=c \r\n", "print")
     == ["print=a", "print=c"]
