@@ -1,0 +1,52 @@
+import ./services { Services }
+
+type Which = Int where 0 <= it < 5
+type Step = push(Which, heard_at: u8?) | mark_heard(Which, now: u8) | pop_first | pop_first_heard
+
+fn five_answers() -> List<AnswerId> {
+  offered = Services.parse("a=1\na=2\na=3\na=4\na=5")
+  copy offered.answers_for("a")
+}
+
+test "heard copies leave in the order that they were queued, and the rest keep theirs" {
+  ids = five_answers()
+  var queue = Queue.new(ids.size)
+  for answer in ids { queue.push(Pending { answer, asked_at: 0, heard_at: none }) }
+  for at in [3, 1, 3] { queue.mark_heard(ids[at], 7) }
+  for at in [1, 3] {
+    expect queue.pop_first_heard() == Pending { answer: ids[at], asked_at: 0, heard_at: 7 }
+  }
+
+  expect not queue.has_heard()
+  queue.push(Pending { answer: ids[1], asked_at: 8, heard_at: none })
+  for at in [0, 2, 4, 1] { expect queue.pop_first().answer == ids[at] }
+  expect queue.is_empty()
+}
+
+test "it behaves as a plain list does" (steps: List<Step>) {
+  ids = five_answers()
+  var queue = Queue.new(ids.size), list = List<Pending>()
+  for asked_at, step in steps {
+    match step {
+      :push(which, heard_at) => if list.all(pending => pending.answer != ids[which]) {
+        pending = Pending { answer: ids[which], asked_at, heard_at: heard_at.map(at => Int(at)) }
+        queue.push(pending)
+        list.push(pending)
+      }
+      :mark_heard(which, now) => if list.find_where(each => each.answer == ids[which]) is some(at) {
+        queue.mark_heard(ids[which], now)
+        list[at].heard_at = Int(now)
+      }
+      :pop_first => if not list.is_empty() { expect queue.pop_first() == list.remove(0) }
+      :pop_first_heard => if list.find_where(pending => pending.heard_at is not none) is some(at) {
+        expect queue.pop_first_heard() == list.remove(at)
+      }
+    }
+
+    expect queue.is_empty() == list.is_empty()
+    expect queue.has_heard() == list.any(pending => pending.heard_at is not none)
+    for id in ids {
+      expect queue.has(id) == list.any(pending => pending.answer == id)
+    }
+  }
+}
