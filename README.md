@@ -5,9 +5,9 @@ answers would have been sent, and when. It can also time two designs for the set
 were heard recently: a sorted list, and a hash table with a random secret key.
 
 A query queues each of our answers for that service on its interface, unless a copy is already
-waiting there. A copy's turn comes when it's first in the queue and the interface's token bucket
-holds a token. If another host gave the identical answer on that interface within the window before
-that moment, the copy is canceled. Otherwise it's sent, and uses the token. NOTES.md has the finer
+waiting there. A copy is canceled as soon as another host has given the identical answer on that
+interface: while the copy waits, or within the window before its query. Every other copy is sent, in
+order, as soon as the interface's token bucket holds a token, and uses it. NOTES.md has the finer
 rules.
 
 ## Running it
@@ -15,8 +15,8 @@ rules.
     $ stet build -o tmp/suppressor
     $ tmp/suppressor replay examples/services.txt examples/office.txt --capacity 1
     0 eth0 sent print=desk-7:631 asked 0
+    40 eth0 canceled print=desk-7:9100 asked 0 heard 40
     60 wlan0 sent print=desk-7:631 asked 60
-    200 eth0 canceled print=desk-7:9100 asked 0 heard 40
     200 eth0 sent scan=desk-7:6566 asked 5
     260 wlan0 sent print=desk-7:9100 asked 60
     2000 eth0 sent print=desk-7:631 asked 2000

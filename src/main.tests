@@ -17,8 +17,8 @@ test "the README's example" with scenarios {
     expect run_command("replay ours office --capacity 1{set}") == CommandResult {
       stdout: """
         0 eth0 sent print=desk-7:631 asked 0
+        40 eth0 canceled print=desk-7:9100 asked 0 heard 40
         60 wlan0 sent print=desk-7:631 asked 60
-        200 eth0 canceled print=desk-7:9100 asked 0 heard 40
         200 eth0 sent scan=desk-7:6566 asked 5
         260 wlan0 sent print=desk-7:9100 asked 60
         2000 eth0 sent print=desk-7:631 asked 2000
@@ -211,6 +211,11 @@ test "there's no flood, no echo, no needless silence and no answer unasked" (
       expect row.heard
         == model.last_heard_in_window(log, row.interface, row.answer, row.time, rules)
       expect log.any(line => line.time == row.asked and line.asks_for(row.interface, row.answer))
+
+      // No copy goes on waiting once it could be canceled.
+      for earlier in row.asked..row.time {
+        expect model.last_heard_in_window(log, row.interface, row.answer, earlier, rules) is none
+      }
     }
 
     for on_interface in rows

@@ -73,11 +73,14 @@ pub fn modeled(log: [Line], rules: Rules) -> List<Row> {
     }
 
     for edit link in links {
-      while link.level >= rules.refill_ms and not link.waiting.is_empty() {
-        (answer, asked) = link.waiting.remove(0)
+      for (answer, asked) in replace(edit link.waiting, []) {
         heard = last_heard_in_window(log, link.name, answer, now, rules)
-        if heard is none { link.level -= rules.refill_ms }
-        rows.push(Row { time: now, interface: link.name, answer, asked, heard })
+        if heard is none and link.level < rules.refill_ms {
+          link.waiting.push((answer, asked))
+        } else {
+          if heard is none { link.level -= rules.refill_ms }
+          rows.push(Row { time: now, interface: link.name, answer, asked, heard })
+        }
       }
 
       link.level = min(link.level + 1, full)

@@ -1,7 +1,7 @@
 // One interface's pending answers, and the decision to send or cancel each of them.
 import ./bucket { Bucket, Millis, Rate }
+import ./queue { Pending, Queue }
 import ./services { AnswerId }
-import ./suppression { is_recent }
 
 pub type Outcome = sent | canceled(heard_at: Millis)
 
@@ -16,29 +16,24 @@ OutOfTime is Shown {
   }
 }
 
-pub data Pending { answer: AnswerId, asked_at: Millis }
-
-// `is_pending` says which of our answers are in the queue, and `clock` is the time of the latest
-// query or turn.
-pub type Outbox {
-  pub readonly bucket: Bucket,
-  queue: Deque<Pending>,
-  is_pending: List<Bool>,
-  pub readonly clock: Millis,
-}
+// `clock` is the time at which a copy was last queued, heard or decided.
+pub type Outbox { pub readonly bucket: Bucket, queue: Queue, pub readonly clock: Millis }
   claim @bucket.counted_at <= @clock
-  claim every index, is_pending in @is_pending {
-    is_pending == any pending in @waiting() { Int(pending.answer) == index }
-  }
-  claim every later in 0..@queue.size {
-    every earlier in 0..later { @waiting()[earlier].answer != @waiting()[later].answer }
-  }
 
 pub spec fn Outbox.waiting(self) -> [Pending] { @queue.items() }
 
-// When the next turn comes, even if that's too late to be a Millis.
-pub spec fn Outbox.due_at(self) -> Int {
+// When the bucket holds a token, even if that's too late to be a Millis.
+pub spec fn Outbox.token_at(self) -> Int {
   max(@clock, @bucket.rate.first_token_at(@bucket.full_at()))
+}
+
+// When the next turn comes. A copy that was heard doesn't wait for a token.
+pub spec fn Outbox.due_at(self) -> Int {
+  if @waiting().any(pending => pending.heard_at is not none) { @clock } else { @token_at() }
+}
+
+pub spec fn Outbox.has_turn(self) -> Bool {
+  not @waiting().is_empty() and @due_at() <= Int.max_value()
 }
 
 pub fn Outbox.new(rate: Rate, answer_count: Size) -> Outbox {
@@ -46,94 +41,97 @@ pub fn Outbox.new(rate: Rate, answer_count: Size) -> Outbox {
   claim result.bucket.full_at() == 0 and result.bucket.spent.is_empty()
   claim result.waiting().is_empty() and result.clock == 0
 
-  Outbox {
-    bucket: Bucket.new(rate),
-    queue: Deque(),
-    is_pending: List.filled(answer_count, false),
-    clock: 0,
-  }
+  Outbox { bucket: Bucket.new(rate), queue: Queue.new(answer_count), clock: 0 }
 }
 
-pub fn Outbox.is_empty(self) -> Bool { @queue.is_empty() }
+pub fn Outbox.is_empty(self) -> Bool {
+  claim result == @waiting().is_empty()
 
-// Queues a copy of the answer, unless one is already waiting, which then serves this query too.
-pub fn Outbox.add(edit self, answer: AnswerId, now: Millis) {
-  require now >= @clock
+  @queue.is_empty()
+}
+
+pub fn Outbox.has(self, answer: AnswerId) -> Bool {
+  claim result == @waiting().any(pending => pending.answer == answer)
+
+  @queue.has(answer)
+}
+
+// Queues a copy of the answer. `heard_at` is its latest hearing, if that's within the window.
+pub fn Outbox.add(edit self, answer: AnswerId, now: Millis, heard_at: Millis?) {
+  require now >= @clock and not @has(answer)
   claim identical(@bucket, old @bucket) and @clock == now
-
-  spec before = (old self).waiting()
-  claim @waiting()
-    == if before.any(pending => pending.answer == answer) {
-      before
-    } else {
-      before + [Pending { answer, asked_at: now }]
-    }
+  claim @waiting() == (old self).waiting() + [Pending { answer, asked_at: now, heard_at }]
 
   @clock = now
-  if @is_pending[Int(answer)] { return }
-  @is_pending[Int(answer)] = true
-  @queue.push_back(Pending { answer, asked_at: now })
+  @queue.push(Pending { answer, asked_at: now, heard_at })
 }
 
-// Returns the answer that has waited longest.
-pub fn Outbox.next_answer(self) -> AnswerId {
-  require not @is_empty()
+// Notes that another host gave an answer that's waiting, so that its copy is canceled at `now`.
+pub fn Outbox.hear(edit self, answer: AnswerId, now: Millis) {
+  require now >= @clock and @has(answer)
+  claim identical(@bucket, old @bucket) and @clock == now
+  claim @waiting() == (old self).waiting().map(pending => {
+    if pending.answer == answer { Pending { ..pending, heard_at: now } } else { pending }
+  })
 
-  @queue[0].answer
+  @clock = now
+  @queue.mark_heard(answer, now)
 }
 
-// Returns when that answer's turn comes, which is as soon as the bucket holds a token.
-pub fn Outbox.next_turn(self) -> Millis {
-  claim if succeeds { result == @due_at() } else { @due_at() > Int.max_value() }
+// Returns when a copy can next be sent or canceled. That's none if nothing is waiting, or if the
+// next token would come too late.
+pub fn Outbox.next_turn(self) -> Millis? {
+  claim if @has_turn() { result is some(time) and time == @due_at() } else { result is none }
 
-  @bucket.next_token_at(@clock) else fail OutOfTime {}
+  if @queue.is_empty() { return none }
+  if @queue.has_heard() { @clock } else { @bucket.next_token_at(@clock) }
 }
 
-// Sends or cancels the next answer, given when another host was last heard to send it here.
-pub fn Outbox.take_turn(edit self, last_heard: Millis?, window_ms: Millis) -> Decision {
-  require not @is_empty()
+// Sends or cancels one copy, at the time that `next_turn` gave.
+pub fn Outbox.take_turn(edit self, time: Millis) -> Decision {
+  proved require @has_turn() and time == @due_at()
 
   claim @bucket.rate == old @bucket.rate
+  claim result.time == time and @clock == time
 
-  // The answer that has waited longest leaves the queue, when it's due.
-  spec first = (old self).waiting()[0]
-  claim if succeeds {
-    result.answer == first.answer
-      and result.asked_at == first.asked_at
-      and @waiting() == (old self).waiting()[1..]
+  // The copy that has waited longest leaves. Without a token, the first that was heard does.
+  spec before = (old self).waiting()
+  spec at = if (old self).token_at() <= time {
+    0
+  } else {
+    before.find_where(pending => pending.heard_at is not none) else 0
   }
 
-  claim if succeeds { result.time == (old self).due_at() and @clock == result.time }
-  claim fails == ((old self).due_at() > Int.max_value())
+  claim result.answer == before[at].answer and result.asked_at == before[at].asked_at
+  claim @waiting() == before.without(at)
+
+  // It's canceled if it was heard, and for no other reason.
+  claim result.outcome
+    == if before[at].heard_at is some(heard_at) { :canceled(heard_at) } else { :sent }
 
   // A send needs a token and uses it, and a canceled copy uses none.
-  claim if succeeds and result.outcome is :sent {
-    (old @bucket).tokens_at(result.time) >= 1
-      and @bucket.tokens_at(result.time) == (old @bucket).tokens_at(result.time) - 1
-      and @bucket.spent == old @bucket.spent + [result.time]
-      and @bucket.full_at() == max((old @bucket).full_at(), result.time) + @bucket.rate.refill_ms
+  claim if result.outcome is :sent {
+    (old @bucket).tokens_at(time) >= 1
+      and @bucket.tokens_at(time) == (old @bucket).tokens_at(time) - 1
+      and @bucket.spent == old @bucket.spent + [time]
+      and @bucket.full_at() == max((old @bucket).full_at(), time) + @bucket.rate.refill_ms
   }
 
-  claim if succeeds and result.outcome is :canceled(_) { identical(@bucket, old @bucket) }
+  claim if result.outcome is :canceled(_) { identical(@bucket, old @bucket) }
 
-  // It's canceled if it was heard within the window, and for no other reason.
-  claim if succeeds {
-    (result.outcome is :canceled(_))
-      == (last_heard is some(heard_at) and result.time <= heard_at + window_ms)
+  // No answer waits while the bucket holds a token.
+  claim if time > old @clock { (old @bucket).tokens_at(time - 1) == 0 }
+
+  has_token = @bucket.next_token_at(@clock) == time
+  Pending { answer, asked_at, heard_at } = if has_token {
+    @queue.pop_first()
+  } else {
+    @queue.pop_first_heard()
   }
 
-  claim if succeeds and result.outcome is :canceled(heard_at) { last_heard == heard_at }
-
-  // No answer waits while the bucket holds a token, and a turn fails only if none will ever come.
-  claim if succeeds and result.time > old @clock { (old @bucket).tokens_at(result.time - 1) == 0 }
-  claim if fails { (old @bucket).tokens_at(Int.max_value()) == 0 }
-
-  time = @next_turn()
-  Pending { answer, asked_at } = @queue.remove(0)
-  @is_pending[Int(answer)] = false
   @clock = time
-  if last_heard is some(heard_at) and is_recent(heard_at, time, window_ms) {
-    return Decision { time, answer, asked_at, outcome: :canceled(heard_at) }
+  if heard_at is some(hearing) {
+    return Decision { time, answer, asked_at, outcome: :canceled(hearing) }
   }
 
   _ = @bucket.take_token(time)  // The claim about sends shows that there is one.

@@ -5,25 +5,36 @@ fn three_waiting() -> (Outbox, List<AnswerId>) {
   offered = Services.parse("a=1\na=2\na=3")
   ids = copy offered.answers_for("a")
   var outbox = Outbox.new(Rate { capacity: 1, refill_ms: 10 }, ids.size)
-  for id in ids { outbox.add(id, 100) }
+  for id in ids { outbox.add(id, 100, none) }
   (outbox, ids)
 }
 
-test "answers go in order, one for each token, and a repeated query adds no copy" {
+fn Outbox.decide_next(edit self) -> Decision { @take_turn(@next_turn() else panic("no turn")) }
+
+test "answers go in order, one for each token" {
   var (outbox, ids) = three_waiting()
-  outbox.add(ids[1], 100)
   for place, answer in ids {
-    expect outbox.next_answer() == answer
-    expect outbox.take_turn(none, 5)
+    expect outbox.has(answer)
+    expect outbox.decide_next()
       == Decision { time: 100 + 10 * place, answer, asked_at: 100, outcome: :sent }
   }
 
-  expect outbox.is_empty()
+  expect outbox.is_empty() and outbox.next_turn() is none
 }
 
-test "the window includes its edge, and a canceled copy leaves its token for the next" {
+test "a canceled copy leaves its token for the next" {
   var (outbox, ids) = three_waiting()
-  expect outbox.take_turn(95, 5).outcome == :canceled(95)
-  expect outbox.take_turn(94, 5)
+  outbox.hear(ids[0], 100)
+  expect outbox.decide_next().outcome == :canceled(100)
+  expect outbox.decide_next()
     == Decision { time: 100, answer: ids[1], asked_at: 100, outcome: :sent }
+}
+
+test "a copy that's heard waits neither for a token nor for the copies ahead of it" {
+  var (outbox, ids) = three_waiting()
+  expect outbox.decide_next().outcome == :sent
+  outbox.hear(ids[2], 103)
+  expect outbox.decide_next()
+    == Decision { time: 103, answer: ids[2], asked_at: 100, outcome: :canceled(103) }
+  expect outbox.next_turn() == 110
 }

@@ -4,7 +4,8 @@ part plan_proofs
 
 import ./bucket { Millis, Rate }
 import ./log { Event, is_in_order }
-import ./outbox { Decision, Outcome, Pending }
+import ./outbox { Decision, Outcome }
+import ./queue { Pending }
 import ./rules { Entry, asks_for, decisions_on, last_heard }
 import ./services { AnswerId }
 
@@ -17,8 +18,8 @@ pub spec data Given {
   window_ms: Int,
 }
 
-// `full_at` is when the bucket will be full again, and `clock` is the time of the latest query or
-// turn.
+// `full_at` is when the bucket will be full again, and `clock` is the time at which a copy was
+// last queued, heard or decided.
 pub spec data Plan {
   full_at: Int = 0,
   clock: Millis = 0,
@@ -28,69 +29,93 @@ pub spec data Plan {
 
 // What's been decided by the end. Anything that's still waiting would need too late a time.
 pub spec fn Given.plan(self) -> Plan {
-  @after_events(@events.size).after_turns(Int.max_value(), self)
+  @after_events(@events.size).after_turns(Int.max_value(), @rate)
 }
 
 // Turns in an event's own millisecond come after it.
 pub spec fn Given.after_events(self, count: Int) -> Plan {
   event = @events.get(count - 1) else return Plan {}
-  plan = @after_events(count - 1).after_turns(event.time - 1, self)
-  if event.interface == @interface and event.message is :query(ours) {
-    plan.after_query(ours, event.time)
-  } else {
-    plan
+  plan = @after_events(count - 1).after_turns(event.time - 1, @rate)
+  if event.interface != @interface { return plan }
+  match event.message {
+    :query(ours) => plan.after_query(ours, event.time, self, count - 1)
+    :answer(heard) => plan.after_hearing(heard, event.time, self)
   }
 }
 
-pub spec fn Plan.after_query(self, ours: [AnswerId], now: Millis) -> Plan {
+// `seen` is how many events came before the query.
+pub spec fn Plan.after_query(self, ours: [AnswerId], now: Millis, given: Given, seen: Int) -> Plan {
   answer = ours.last() else return self
-  @after_query(ours[..ours.size - 1], now).with_copy(answer, now)
+  @after_query(ours[..ours.size - 1], now, given, seen)
+    .with_copy(Pending { answer, asked_at: now, heard_at: given.recent_hearing(answer, now, seen) })
 }
 
-pub spec fn Plan.with_copy(self, answer: AnswerId, now: Millis) -> Plan {
-  if @waiting.any(pending => pending.answer == answer) { return Plan { ..self, clock: now } }
-  Plan { ..self, clock: now, waiting: @waiting + [Pending { answer, asked_at: now }] }
+pub spec fn Given.recent_hearing(self, answer: AnswerId, now: Int, seen: Int) -> Millis? {
+  if 0 <= seen <= @events.size
+      and @answers.get(Int(answer)) is some(bytes)
+      and last_heard(@events[..seen], @interface, bytes, now) is some(heard_at)
+      and now - heard_at <= @window_ms {
+    heard_at
+  } else {
+    none
+  }
 }
 
-pub spec fn Plan.after_turns(self, through: Int, given: Given) -> Plan {
+// A copy that's already waiting serves the new query too.
+pub spec fn Plan.with_copy(self, new: Pending) -> Plan {
+  if @waiting.any(pending => pending.answer == new.answer) { return self }
+  Plan { ..self, clock: new.asked_at, waiting: @waiting + [new] }
+}
+
+pub spec fn Plan.after_hearing(self, heard: [u8], now: Millis, given: Given) -> Plan {
+  if not @waiting.any(pending => given.is_copy_of(pending, heard)) { return self }
+  waiting = @waiting.map(pending => {
+    if given.is_copy_of(pending, heard) { Pending { ..pending, heard_at: now } } else { pending }
+  })
+
+  Plan { ..self, clock: now, waiting }
+}
+
+pub spec fn Given.is_copy_of(self, pending: Pending, heard: [u8]) -> Bool {
+  @answers.get(Int(pending.answer)) is some(bytes) and bytes == heard
+}
+
+pub spec fn Plan.after_turns(self, through: Int, rate: Rate) -> Plan {
   decreases @waiting.size
 
-  if not @has_turn_by(through, given.rate) { return self }
-  @after_turn(given).after_turns(through, given)
+  if not @has_turn_by(through, rate) { return self }
+  @after_turn(rate).after_turns(through, rate)
 }
 
 pub spec fn Plan.has_turn_by(self, through: Int, rate: Rate) -> Bool {
   not @waiting.is_empty() and @due_at(rate) <= min(through, Int.max_value())
 }
 
-// A turn comes as soon as the bucket holds a token.
-pub spec fn Plan.due_at(self, rate: Rate) -> Int { max(@clock, rate.first_token_at(@full_at)) }
+pub spec fn Plan.token_at(self, rate: Rate) -> Int { max(@clock, rate.first_token_at(@full_at)) }
 
-pub spec fn Plan.after_turn(self, given: Given) -> Plan {
-  require @has_turn_by(Int.max_value(), given.rate)
+// A turn comes at once if a copy was heard, and otherwise as soon as the bucket holds a token.
+pub spec fn Plan.due_at(self, rate: Rate) -> Int {
+  if @waiting.any(pending => pending.heard_at is not none) { @clock } else { @token_at(rate) }
+}
 
-  time = @due_at(given.rate)
-  Pending { answer, asked_at } = @waiting[0]
-  outcome = given.outcome(answer, time)
+// While there's a token, copies leave from the front. After that, only those that were heard do.
+pub spec fn Plan.after_turn(self, rate: Rate) -> Plan {
+  require @has_turn_by(Int.max_value(), rate)
+
+  time = @due_at(rate)
+  first_heard = @waiting.find_where(pending => pending.heard_at is not none) else 0
+  at = if @token_at(rate) <= time { 0 } else { first_heard }
+  Pending { answer, asked_at, heard_at } = @waiting[at]
+  outcome: Outcome = if heard_at is some(hearing) { :canceled(hearing) } else { :sent }
   Plan {
-    full_at: if outcome is :sent { max(@full_at, time) + given.rate.refill_ms } else { @full_at },
+    full_at: if outcome is :sent { max(@full_at, time) + rate.refill_ms } else { @full_at },
     clock: time,
-    waiting: @waiting[1..],
+    waiting: @waiting.without(at),
     decided: @decided + [Decision { time, answer, asked_at, outcome }],
   }
 }
 
-pub spec fn Given.outcome(self, answer: AnswerId, now: Int) -> Outcome {
-  if @answers.get(Int(answer)) is some(bytes)
-      and last_heard(@events, @interface, bytes, now) is some(heard_at)
-      and now - heard_at <= @window_ms {
-    :canceled(heard_at)
-  } else {
-    :sent
-  }
-}
-
-// A copy is waiting, and the next token would come after the latest time that there is.
+// A copy is left that nobody else gave, and the next token would come after the latest time.
 pub spec fn Plan.is_stuck(self, rate: Rate) -> Bool {
-  not @waiting.is_empty() and rate.first_token_at(@full_at) > Int.max_value()
+  not @waiting.is_empty() and @due_at(rate) > Int.max_value()
 }

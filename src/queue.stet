@@ -19,6 +19,15 @@ pub type Queue {
   is_pending: List<Bool>,
 }
 
+// The copies, in the order that they were queued.
+pub spec fn Queue.items(self) -> [Pending] { copies_in(@slots.items()) }
+
+spec fn copies_in(slots: [Pending?]) -> [Pending] {
+  if slots.size == 0 { return [] }
+  earlier = copies_in(slots[..slots.size - 1])
+  if slots[slots.size - 1] is some(pending) { earlier + [pending] } else { earlier }
+}
+
 fn is_earlier(a: Size, b: Size) -> Bool { a < b }
 
 pub fn Queue.new(answer_count: Size) -> Queue {

@@ -4,12 +4,12 @@ part scheduler
 import ./bucket { Millis, Rate }
 import ./hash_table { HashTable, SecretKey }
 import ./log { Event, InterfaceId, Log }
-import ./outbox { Decision, Outbox }
+import ./outbox { Decision, OutOfTime, Outbox }
 import ./plan { Given, Plan }
 import ./rules { Entry, decisions_on, is_listed_in_order, is_no_later, keeps_to, send_times }
 import ./services { AnswerId, Services }
 import ./sorted_list { SortedList }
-import ./suppression { Heard, SuppressionSet, is_up_to_date }
+import ./suppression { Heard, SuppressionSet, is_recent, is_up_to_date }
 
 pub data Settings { rate: Rate, window_ms: Millis }
 
@@ -69,7 +69,8 @@ pub fn run(
     }
   }
 
-  // We never send an answer that was heard on its interface within the window.
+  // We never send an answer that was heard on its interface while its copy waited, or within the
+  // window before its query.
   claim if succeeds {
     every entry in result {
       rules.is_no_echo(entry, log.events, offered.answers, settings.window_ms)
@@ -80,6 +81,13 @@ pub fn run(
   claim if succeeds {
     every entry in result {
       rules.is_fair_cancel(entry, log.events, offered.answers, settings.window_ms)
+    }
+  }
+
+  // It's canceled as soon as it can be, and that hearing is the latest.
+  claim if succeeds {
+    every entry in result {
+      rules.is_prompt_cancel(entry, log.events, offered.answers, settings.window_ms)
     }
   }
 
@@ -113,6 +121,7 @@ proof fn plans_keep_rules(schedule: [Entry], log: Log, offered: Services, settin
   claim every entry in schedule {
     rules.is_no_echo(entry, log.events, offered.answers, settings.window_ms)
       and rules.is_fair_cancel(entry, log.events, offered.answers, settings.window_ms)
+      and rules.is_prompt_cancel(entry, log.events, offered.answers, settings.window_ms)
       and rules.was_asked_for(entry, log.events)
   } by {
     plan.decision_is_right(given(log, offered, settings, entry.0), entry)
@@ -178,36 +187,22 @@ fn run_with(
       scheduler.plan(each) == start.given(each).after_events(done)
     }
 
-    // The set hasn't seen the rest of the log, but nothing in it is early enough to matter yet.
-    prove every later in now..time { is_up_to_date(set, log.events, later) } by {
-      suppression.stays_up_to_date(set, log.events, done, now, later)
-    }
-
-    // If this event makes the replay fail, no later one could have saved it.
-    prove every each in 0..log.interfaces.size {
-      spec its = start.given(each)
-      if its.after_events(done + 1).is_stuck(settings.rate)
-          or its.after_events(done).after_turns(time - 1, its).is_stuck(settings.rate) {
-        its.plan().is_stuck(settings.rate)
-      }
-    } by {
-      plan.ends_stuck(start.given(each), done)
-    }
+    proof suppression.stays_up_to_date(set, log.events[..done], now, time)
 
     // Turns in this same millisecond wait, since a later line of it may still cancel them.
-    scheduler.take_turns(through: time - 1, set)
+    scheduler.take_turns(through: time - 1)
     spec now = time
     match message {
-      :query(ours) => scheduler.queue_all(interface, ours, time)
-      :answer(answer) => set.add(Heard { interface, answer, time })
+      :query(ours) => scheduler.queue_all(interface, ours, time, set, proof_only(done))
+      :answer(answer) => {
+        set.add(Heard { interface, answer, time })
+        scheduler.hear(interface, answer, time)
+      }
     }
   }
 
-  // The set has now seen the whole log.
-  prove every later in now..=Int.max_value() { is_up_to_date(set, log.events, later) } by {
-    suppression.stays_up_to_date(set, log.events, log.events.size, now, later)
-  }
-
-  scheduler.take_turns(through: Int.max_value(), set)
+  // A copy that no token is left for could still be canceled, right up to the end of the log.
+  scheduler.take_turns(through: Int.max_value())
+  if scheduler.outboxes.any(outbox => not outbox.is_empty()) { fail OutOfTime {} }
   take scheduler.schedule
 }

@@ -1,4 +1,3 @@
-import ./outbox { OutOfTime }
 import ./report
 
 const our_answers = ["print=a", "print=b", "scan=a"]
@@ -35,10 +34,16 @@ test "an answer heard before the query cancels ours only within the window" {
     == ["50 e canceled scan=a asked 50 heard 0", "51 e sent scan=a asked 51"]
 }
 
-test "an answer heard while ours waits cancels it only within the window" {
-  expect replayed("0 e query print\n50 e answer print=b", slow)[1]
-    == "100 e canceled print=b asked 0 heard 50"
-  expect replayed("0 e query print\n49 e answer print=b", slow)[1] == "100 e sent print=b asked 0"
+test "an answer heard while ours waits cancels it then, however long it had left to wait" {
+  time = each(1, 49, 50, 100)
+  settings = Settings { ..slow, window_ms: each(0, 50) }
+  expect replayed("0 e query print\n{time} e answer print=b", settings)
+    == ["0 e sent print=a asked 0", "{time} e canceled print=b asked 0 heard {time}"]
+}
+
+test "a repeated query adds no copy" {
+  expect replayed("0 e query print\n0 e query print", slow)
+    == ["0 e sent print=a asked 0", "100 e sent print=b asked 0"]
 }
 
 test "an answer heard in the same millisecond cancels ours, and one heard later is too late" {

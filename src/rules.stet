@@ -66,12 +66,12 @@ pub spec fn last_heard(events: [Event], interface: Int, answer: [u8], now: Int) 
   }
 }
 
-// Another host gave the entry's answer on its interface, in the window that ends at its turn.
+// Another host gave the entry's answer while its copy waited, or in the window before its query.
 spec fn suppresses(event: Event, entry: Entry, answers: [List<u8>], window_ms: Int) -> Bool {
   (interface, decision) = entry
   answers.get(Int(decision.answer)) is some(answer)
     and is_hearing(event, interface, answer)
-    and decision.time - window_ms <= event.time <= decision.time
+    and decision.asked_at - window_ms <= event.time <= decision.time
 }
 
 pub spec fn is_no_echo(entry: Entry, events: [Event], answers: [List<u8>], window_ms: Int) -> Bool {
@@ -87,8 +87,24 @@ pub spec fn is_fair_cancel(
   window_ms: Int,
 ) -> Bool {
   if entry.1.outcome is :canceled(heard_at) {
-    any event in events {
+    entry.1.time - heard_at <= window_ms and any event in events {
       event.time == heard_at and suppresses(event, entry, answers, window_ms)
+    }
+  }
+}
+
+// No hearing could have canceled the copy sooner, and none is later than the one that's given.
+pub spec fn is_prompt_cancel(
+  entry: Entry,
+  events: [Event],
+  answers: [List<u8>],
+  window_ms: Int,
+) -> Bool {
+  if entry.1.outcome is :canceled(heard_at) {
+    every event in events {
+      if suppresses(event, entry, answers, window_ms) {
+        entry.1.time == max(entry.1.asked_at, event.time) and event.time <= heard_at
+      }
     }
   }
 }

@@ -15,7 +15,7 @@ type Scheduler {
   schedule: Schedule = [],
 }
 
-// What holds between calls. It can't be a claim on the type, since a failure leaves it broken.
+// What holds between calls. It can't be a claim on the type, since helpers break it for a while.
 spec fn Scheduler.is_sound(self) -> Bool {
   has_each_turn(@turns.items(), @outboxes)
     and is_heap(@turns.items(), is_before)
@@ -34,23 +34,21 @@ spec fn Scheduler.keeps_buckets(self) -> Bool {
   }
 }
 
-// There's one turn for each outbox that isn't empty, at the time that it's due.
+// There's a turn for each outbox at the time that it's due. A cancellation can move that time, and
+// the old turn is then left in the heap until it comes up.
 spec fn has_each_turn(turns: [Turn], outboxes: [Outbox]) -> Bool {
-  (every turn in turns {
-    turn.interface < outboxes.size
-      and not outboxes[turn.interface].waiting().is_empty()
-      and turn.time == outboxes[turn.interface].due_at()
-  })
-    and turns.all_distinct(turn => turn.interface)
-    and every interface, outbox in outboxes {
-      outbox.waiting().is_empty() or any turn in turns { turn.interface == interface }
+  (every turn in turns { turn.interface < outboxes.size }) and every interface, outbox in outboxes {
+    if outbox.has_turn() {
+      any turn in turns { turn.interface == interface and turn.time == outbox.due_at() }
     }
+  }
 }
 
 // The turns before `now` have been taken, and no others.
 spec fn Scheduler.has_reached(self, now: Int) -> Bool {
   (every entry in @schedule { entry.1.time < now })
-    and every turn in @turns.items() { turn.time >= now }
+    and (every turn in @turns.items() { turn.time >= now })
+    and every outbox in @outboxes { outbox.clock <= now }
 }
 
 spec fn Scheduler.is_for_same_replay(self, other: Scheduler) -> Bool {
@@ -75,48 +73,60 @@ spec fn Scheduler.plan(self, interface: Int) -> Plan {
   }
 }
 
-fn Scheduler.queue_all(edit self, interface: InterfaceId, ours: [AnswerId], now: Millis) {
-  proved require @is_sound() and @has_reached(now) and interface < @outboxes.size
-  claim @is_for_same_replay(old self)
-  claim if succeeds { @is_sound() and @has_reached(now) }
-  spec planned = (old self).plan(interface).after_query(ours, now)
-  claim if succeeds { @plan(interface) == planned } else { planned.is_stuck(@settings.rate) }
-
-  claim every other in 0..@outboxes.size {
-    other == interface or @plan(other) == (old self).plan(other)
-  }
-
-  for done, answer in ours {
-    invariant @plan(interface) == (old self).plan(interface).after_query(ours[..done], now)
-    invariant every other in 0..@outboxes.size {
-      other == interface or @plan(other) == (old self).plan(other)
-    }
-
-    proof if (old self).plan(interface)
-        .after_query(ours[..done + 1], now)
-        .is_stuck(@settings.rate) {
-      plan.query_stays_stuck((old self).plan(interface), ours, done + 1, now, @settings.rate)
-    }
-
-    @queue(interface, answer, now)
+spec fn Scheduler.changes_only(self, interface: Int, before: Scheduler) -> Bool {
+  @is_for_same_replay(before) and every other in 0..@outboxes.size {
+    other == interface or @plan(other) == before.plan(other)
   }
 }
 
-fn Scheduler.queue(edit self, interface: InterfaceId, answer: AnswerId, now: Millis) {
-  proved require @is_sound() and @has_reached(now)
-  claim @is_for_same_replay(old self)
-  claim if succeeds { @is_sound() and @has_reached(now) }
-  claim @plan(interface) == (old self).plan(interface).with_copy(answer, now)
-  claim if fails { @plan(interface).is_stuck(@settings.rate) }
-  claim every other in 0..@outboxes.size {
-    other == interface or @plan(other) == (old self).plan(other)
-  }
+// Queues a copy of each answer, unless one is already waiting, which then serves this query too.
+// The set has taken in the first `seen` events.
+fn Scheduler.queue_all(
+  edit self,
+  interface: InterfaceId,
+  ours: [AnswerId],
+  now: Millis,
+  set: any SuppressionSet,
+  seen: ProofOnly<Int>,
+) {
+  proved require @is_sound() and @has_reached(now) and interface < @outboxes.size
+  proved require 0 <= seen <= @log.events.size
+  proved require set.window() == @settings.window_ms
+    and is_up_to_date(set, @log.events[..seen], now)
+  claim @changes_only(interface, old self) and @is_sound() and @has_reached(now)
+  claim @plan(interface)
+    == (old self).plan(interface).after_query(ours, now, @given(interface), seen)
 
   edit outbox = @outboxes[interface]
-  was_empty = outbox.is_empty()
-  outbox.add(answer, now)
-  if was_empty {
-    @turns.push(Turn { time: outbox.next_turn(), interface }, is_before)
+  was_due = outbox.next_turn()
+  for answer in ours {
+    if outbox.has(answer) { continue }
+    last_heard = set.last_heard(interface, @offered.answers[answer])
+    is_heard = last_heard is some(time) and is_recent(time, now, @settings.window_ms)
+    outbox.add(answer, now, if is_heard { last_heard } else { none })
+  }
+
+  @add_turn(interface, was_due)
+}
+
+// If a copy of this answer is waiting on the interface, it's now due to be canceled.
+fn Scheduler.hear(edit self, interface: InterfaceId, heard: [u8], now: Millis) {
+  proved require @is_sound() and @has_reached(now) and interface < @outboxes.size
+  claim @changes_only(interface, old self) and @is_sound() and @has_reached(now)
+  claim @plan(interface) == (old self).plan(interface).after_hearing(heard, now, @given(interface))
+
+  edit outbox = @outboxes[interface]
+  if not outbox.is_empty() and @offered.id_of(heard) is some(answer) and outbox.has(answer) {
+    was_due = outbox.next_turn()
+    outbox.hear(answer, now)
+    @add_turn(interface, was_due)
+  }
+}
+
+// Gives the interface a new turn, unless the one that it has is still at the right time.
+fn Scheduler.add_turn(edit self, interface: InterfaceId, was_due: Millis?) {
+  if @outboxes[interface].next_turn() is some(time) and was_due != time {
+    @turns.push(Turn { time, interface }, is_before)
   }
 }
 
@@ -126,126 +136,71 @@ spec fn Scheduler.waiting_count(self) -> Int {
   @outboxes.sum(outbox => outbox.waiting().size)
 }
 
-// The set is right at any time from the next turn up to `through`.
-spec fn Scheduler.can_rely_on(self, set: any SuppressionSet, through: Int) -> Bool {
-  every turn in @turns.items() {
-    every now in turn.time..=through { is_up_to_date(set, @log.events, now) }
-  }
-}
-
-fn Scheduler.take_turns(edit self, through: Int, set: any SuppressionSet) {
+fn Scheduler.take_turns(edit self, through: Int) {
   proved require @is_sound()
   proved require every entry in @schedule { entry.1.time <= through }
-  proved require set.window() == @settings.window_ms
-  proved require @can_rely_on(set, through)
+  proved require every outbox in @outboxes { outbox.clock <= through + 1 }
   claim terminates
-  claim @is_for_same_replay(old self)
-  claim if succeeds { @is_sound() and @has_reached(through + 1) }
-  claim if fails {
-    any each in 0..@outboxes.size {
-      (old self).plan(each).after_turns(through, @given(each)).is_stuck(@settings.rate)
-    }
-  }
-
-  claim if succeeds {
-    every each in 0..@outboxes.size {
-      @plan(each) == (old self).plan(each).after_turns(through, @given(each))
-    }
+  claim @is_for_same_replay(old self) and @is_sound() and @has_reached(through + 1)
+  claim every each in 0..@outboxes.size {
+    @plan(each) == (old self).plan(each).after_turns(through, @settings.rate)
   }
 
   while @turns.peek() is some(turn) and turn.time <= through {
-    decreases @waiting_count()
+    decreases @waiting_count() + @turns.size
 
-    // Each turn keeps the scheduler sound, and is one step of its interface's plan.
+    // Each turn keeps the scheduler sound, and is at most one step of its interface's plan.
     invariant @is_sound()
-    invariant @can_rely_on(set, through)
     invariant every each in 0..@outboxes.size {
-      @plan(each).after_turns(through, @given(each))
-        == (old self).plan(each).after_turns(through, @given(each))
+      @plan(each).after_turns(through, @settings.rate)
+        == (old self).plan(each).after_turns(through, @settings.rate)
     }
 
-    spec next = @plan(turn.interface).after_turn(@given(turn.interface))
-    prove (old self).plan(turn.interface).after_turns(through, @given(turn.interface))
-      == next.after_turns(through, @given(turn.interface))
-
-    @take_turn(turn.interface, set)
+    if @outboxes[turn.interface].next_turn() == turn.time { @take_turn(turn) } else { @drop_turn() }
   }
 }
 
-// Takes the first of the turns, which is the interface's.
-fn Scheduler.take_turn(edit self, interface: InterfaceId, set: any SuppressionSet) {
-  spec first = (old @turns).items()[0]
-  proved require @is_sound() and @turns.size > 0 and first.interface == interface
-  proved require set.window() == @settings.window_ms and is_up_to_date(set, @log.events, first.time)
-  claim @is_for_same_replay(old self)
-  claim @plan(interface) == (old self).plan(interface).after_turn(@given(interface))
-  claim every other in 0..@outboxes.size {
-    other == interface or @plan(other) == (old self).plan(other)
-  }
+// Drops the first of the turns, whose outbox is no longer due at that time.
+fn Scheduler.drop_turn(edit self) { @turns.pop(is_before) }
 
-  claim if succeeds { @is_sound() } else { @plan(interface).is_stuck(@settings.rate) }
-  claim @waiting_count() < (old self).waiting_count()
-  claim every entry in @schedule { entry.1.time <= first.time }
-  claim if succeeds {
-    every turn in @turns.items() { turn.time >= first.time }
-  }
+// Takes the first of the turns.
+fn Scheduler.take_turn(edit self, turn: Turn) {
+  proved require @is_sound() and @turns.size > 0 and @turns.items()[0] == turn
+  proved require @outboxes[turn.interface].has_turn()
+    and @outboxes[turn.interface].due_at() == turn.time
+  claim @changes_only(turn.interface, old self) and @is_sound()
+  claim @plan(turn.interface) == (old self).plan(turn.interface).after_turn(@settings.rate)
+  claim @waiting_count() < (old self).waiting_count() and @turns.size <= old @turns.size
+  claim every entry in @schedule { entry.1.time <= turn.time }
 
   proof heap_root_is_minimum(@turns.items(), is_before)
-  spec turns = @turns.items()
-  @decide(interface, set)
-  outbox = @outboxes[interface]
-  if outbox.is_empty() {
-    @turns.pop(is_before)
-    proof permutation_distinct(@turns.items() + [first], turns, turn => turn.interface)
-    proof permutation_has_same_items(@turns.items() + [first], turns)
-    prove every turn in @turns.items() { turn.interface != interface }
-    prove has_each_turn(@turns.items(), @outboxes)
+  @decide(turn.interface, turn.time)
+  if @outboxes[turn.interface].next_turn() is some(time) {
+    @turns.replace_first(Turn { ..turn, time }, is_before)
   } else {
-    next = Turn { time: outbox.next_turn(), interface }
-    @turns.replace_first(next, is_before)
-    prove has_each_turn(turns.with_item_at(0, next), @outboxes)
-    proof in_any_order(turns.with_item_at(0, next), @turns.items(), @outboxes)
+    @turns.pop(is_before)
   }
 }
 
-proof fn in_any_order(turns: [Turn], reordered: [Turn], outboxes: [Outbox]) {
-  require has_each_turn(turns, outboxes), is_permutation(reordered, turns)
-  claim has_each_turn(reordered, outboxes)
-}
-
-// Sends or cancels the interface's next answer.
-fn Scheduler.decide(edit self, interface: InterfaceId, set: any SuppressionSet) {
+// Sends or cancels one of the interface's copies.
+fn Scheduler.decide(edit self, interface: InterfaceId, time: Millis) {
   spec before = (old @outboxes)[interface]
-  proved require interface < @outboxes.size
-    and not before.waiting().is_empty()
-    and before.due_at() <= Int.max_value()
+  proved require interface < @outboxes.size and before.has_turn() and before.due_at() == time
   proved require @keeps_buckets()
-  proved require set.window() == @settings.window_ms
-    and is_up_to_date(set, @log.events, before.due_at())
-  claim succeeds and @is_for_same_replay(old self) and @turns == old @turns
+  claim @changes_only(interface, old self) and @turns == old @turns
   claim @keeps_buckets() and @waiting_count() < (old self).waiting_count()
-  claim @plan(interface) == (old self).plan(interface).after_turn(@given(interface))
+  claim @plan(interface) == (old self).plan(interface).after_turn(@settings.rate)
   claim every other in 0..@outboxes.size {
-    other == interface
-      or (identical(@outboxes[other], (old @outboxes)[other])
-        and @plan(other) == (old self).plan(other))
+    other == interface or identical(@outboxes[other], (old @outboxes)[other])
   }
 
-  claim @outboxes[interface].clock == before.due_at()
+  claim @outboxes[interface].clock == time
   claim @schedule.last() is some(entry)
     and entry.0 == interface
-    and entry.1.time == before.due_at()
+    and entry.1.time == time
     and @schedule == old @schedule + [entry]
 
-  edit outbox = @outboxes[interface]
-  answer = @offered.answers[outbox.next_answer()]
-  last_heard = set.last_heard(interface, answer)
-  spec truth = rules.last_heard(@log.events, interface, answer, before.due_at())
-  prove if truth is some(time) and before.due_at() - time <= @settings.window_ms {
-    set.holds(Heard { interface, answer, time })
-  }
-
-  decision = outbox.take_turn(last_heard, @settings.window_ms)
+  decision = @outboxes[interface].take_turn(time)
   @schedule.push((interface, decision))
   prove decisions_on(@schedule, interface) == decisions_on(old @schedule, interface) + [decision]
 }

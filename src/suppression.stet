@@ -1,6 +1,6 @@
 // The suppression window, and what a set of recently heard answers has to do.
 import ./bucket { Millis }
-import ./log { Event, InterfaceId, is_in_order }
+import ./log { Event, InterfaceId }
 import ./rules
 
 // An answer that another host sent. It borrows from the log.
@@ -55,17 +55,9 @@ pub spec fn is_up_to_date(set: any SuppressionSet, events: [Event], now: Int) ->
   }
 }
 
-// A set that has taken in the events before `next` stays right until that one's time.
-pub proof fn stays_up_to_date(
-  set: any SuppressionSet,
-  events: [Event],
-  next: Int,
-  from: Int,
-  now: Int,
-) {
-  require is_in_order(events), 0 <= next <= events.size, from <= now
-  require next == 0 or events[next - 1].time <= from
-  require next == events.size or now < events[next].time
-  require is_up_to_date(set, events[..next], from)
+// A set that has taken in some events stays right about them as time passes.
+pub proof fn stays_up_to_date(set: any SuppressionSet, events: [Event], from: Int, now: Int) {
+  require from <= now, every event in events { event.time <= from }
+  require is_up_to_date(set, events, from)
   claim is_up_to_date(set, events, now)
 }
