@@ -41,6 +41,20 @@ test "an answer heard while ours waits cancels it then, however long it had left
     == ["0 e sent print=a asked 0", "{time} e canceled print=b asked 0 heard {time}"]
 }
 
+test "a query joins a copy that's about to be canceled, whichever line comes first" {
+  lines = each("9 e answer print=b\n9 e query print", "9 e query print\n9 e answer print=b")
+  expect replayed("0 e query print\n{lines}", slow) == [
+    "0 e sent print=a asked 0",
+    "9 e canceled print=b asked 0 heard 9",
+    "100 e sent print=a asked 9",
+  ]
+}
+
+test "a copy that's heard again in its millisecond is canceled once, with the latest hearing" {
+  expect replayed("0 e answer scan=a\n9 e query scan\n9 e answer scan=a\n9 e answer scan=a", slow)
+    == ["9 e canceled scan=a asked 9 heard 9"]
+}
+
 test "a repeated query adds no copy" {
   expect replayed("0 e query print\n0 e query print", slow)
     == ["0 e sent print=a asked 0", "100 e sent print=b asked 0"]
@@ -69,4 +83,15 @@ test "the latest time can be used, but not passed" {
   expect replayed("{end} e query print", slow) fails OutOfTime {}
   expect replayed("0 e answer scan=a\n{end} e query scan", Settings { ..slow, window_ms: end })
     == ["{end} e canceled scan=a asked {end} heard 0"]
+}
+
+test "copies that no token is left for get the replay refused, unless each is canceled" {
+  never_refills = Settings { ..slow, rate: Rate { capacity: 1, refill_ms: Int.max_value() } }
+  log = "1 e query print\n2 e query scan\n500 e answer scan=a"
+  expect replayed(log, never_refills) fails OutOfTime {}
+  expect replayed("{log}\n900 e answer print=b", never_refills) == [
+    "1 e sent print=a asked 1",
+    "500 e canceled scan=a asked 2 heard 500",
+    "900 e canceled print=b asked 1 heard 900",
+  ]
 }
