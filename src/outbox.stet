@@ -68,7 +68,8 @@ pub fn Outbox.add(edit self, answer: AnswerId, now: Millis, heard_at: Millis?) {
 
 // Notes that another host gave an answer that's waiting, so that its copy is canceled at `now`.
 pub fn Outbox.hear(edit self, answer: AnswerId, now: Millis) {
-  require now >= @clock and @has(answer)
+  require now >= @clock
+  proved require @waiting().any(pending => pending.answer == answer)
   claim identical(@bucket, old @bucket) and @clock == now
   claim @waiting() == (old self).waiting().map(pending => {
     if pending.answer == answer { Pending { ..pending, heard_at: now } } else { pending }
@@ -82,6 +83,11 @@ pub fn Outbox.hear(edit self, answer: AnswerId, now: Millis) {
 // next token would come too late.
 pub fn Outbox.next_turn(self) -> Millis? {
   claim if @has_turn() { result is some(time) and time == @due_at() } else { result is none }
+
+  // No answer waits while the bucket holds a token, and it gets no turn only if none will ever
+  // come.
+  claim if result is some(time) and time > @clock { @bucket.tokens_at(time - 1) == 0 }
+  claim if result is none and not @waiting().is_empty() { @bucket.tokens_at(Int.max_value()) == 0 }
 
   if @queue.is_empty() { return none }
   if @queue.has_heard() { @clock } else { @bucket.next_token_at(@clock) }
@@ -118,9 +124,6 @@ pub fn Outbox.take_turn(edit self, time: Millis) -> Decision {
   }
 
   claim if result.outcome is :canceled(_) { identical(@bucket, old @bucket) }
-
-  // No answer waits while the bucket holds a token.
-  claim if time > old @clock { (old @bucket).tokens_at(time - 1) == 0 }
 
   has_token = @bucket.next_token_at(@clock) == time
   Pending { answer, asked_at, heard_at } = if has_token {

@@ -15,7 +15,7 @@ pub spec data Given {
   events: List<Event>,
   answers: List<List<u8>>,
   rate: Rate,
-  window_ms: Int,
+  window_ms: Millis,
 }
 
 // `full_at` is when the bucket will be full again, and `clock` is the time at which a copy was

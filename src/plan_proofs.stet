@@ -44,21 +44,40 @@ spec fn Plan.is_justified(self, given: Given, seen: Int) -> Bool {
 }
 
 // A query at `time` has had the answer decided, or has a copy of it waiting.
-spec fn Plan.covers(self, answer: AnswerId, time: Int) -> Bool {
+spec fn Plan.covers(self, answer: AnswerId, time: Int, rate: Rate) -> Bool {
   (any decision in @decided {
     decision.answer == answer and decision.asked_at <= time <= decision.time
   })
     or any pending in @waiting {
-      pending.answer == answer and pending.asked_at <= time <= @clock
+      pending.answer == answer and pending.asked_at <= time <= @due_at(rate)
     }
 }
 
-spec fn Plan.keeps_queries_of(self, earlier: Plan) -> Bool {
+// No query up to `now` that the earlier plan covered has been dropped.
+spec fn Plan.keeps_queries_of(self, earlier: Plan, now: Int, rate: Rate) -> Bool {
   every answer: AnswerId {
     every time: Millis {
-      if earlier.covers(answer, time) { @covers(answer, time) }
+      if time <= now and earlier.covers(answer, time, rate) { @covers(answer, time, rate) }
     }
   }
+}
+
+// The turns before `now` have been taken, and no later ones.
+spec fn Plan.has_reached(self, now: Int, rate: Rate) -> Bool {
+  @clock <= now and not @has_turn_by(now - 1, rate)
+}
+
+proof fn turn_keeps_rules(plan: Plan, through: Int, given: Given, seen: Int) {
+  spec next = plan.after_turn(given.rate)
+
+  require plan.has_turn_by(through, given.rate), plan.is_justified(given, seen)
+  require every at, event in given.events { at < seen or event.time > through }
+
+  claim next.is_justified(given, seen) and next.clock <= through
+  claim next.keeps_queries_of(plan, Int.max_value(), given.rate)
+
+  prove every pending in next.waiting { given.explains(pending, next.clock, seen) }
+  prove given.allows((given.interface, next.decided[plan.decided.size]))
 }
 
 proof fn turns_keep_rules(plan: Plan, through: Int, given: Given, seen: Int) {
@@ -70,32 +89,90 @@ proof fn turns_keep_rules(plan: Plan, through: Int, given: Given, seen: Int) {
 
   claim next.is_justified(given, seen) and next.clock <= max(plan.clock, through)
   claim not next.has_turn_by(through, given.rate)
-  claim next.keeps_queries_of(plan)
+  claim next.keeps_queries_of(plan, Int.max_value(), given.rate)
 
   if plan.has_turn_by(through, given.rate) {
+    turn_keeps_rules(plan, through, given, seen)
     turns_keep_rules(plan.after_turn(given.rate), through, given, seen)
   }
+}
+
+proof fn copy_keeps_rules(plan: Plan, new: Pending, given: Given, seen: Int) {
+  spec next = plan.with_copy(new)
+  spec now = new.asked_at
+
+  require plan.is_justified(given, seen), plan.has_reached(now, given.rate)
+  require given.explains(new, now, seen)
+
+  claim next.is_justified(given, seen) and next.has_reached(now, given.rate)
+  claim next.covers(new.answer, now, given.rate) and next.keeps_queries_of(plan, now, given.rate)
+}
+
+proof fn new_copy_is_explained(answer: AnswerId, now: Millis, given: Given, seen: Int) {
+  require 0 <= seen <= given.events.size, given.was_asked(answer, now)
+  require every event in given.events[..seen] { event.time <= now }
+  claim given.explains(
+    Pending { answer, asked_at: now, heard_at: given.recent_hearing(answer, now, seen) },
+    now,
+    seen,
+  )
 }
 
 proof fn query_keeps_rules(plan: Plan, ours: [AnswerId], now: Millis, given: Given, seen: Int) {
   spec next = plan.after_query(ours, now, given, seen)
 
-  require plan.is_justified(given, seen), plan.clock <= now
+  require plan.is_justified(given, seen), plan.has_reached(now, given.rate)
   require every answer in ours { given.was_asked(answer, now) }
+  require 0 <= seen <= given.events.size, every event in given.events[..seen] { event.time <= now }
 
-  claim next.is_justified(given, seen) and next.clock <= now
-  claim every answer in ours { next.covers(answer, now) }
-  claim next.keeps_queries_of(plan)
+  claim next.is_justified(given, seen) and next.has_reached(now, given.rate)
+  claim every answer in ours { next.covers(answer, now, given.rate) }
+  claim next.keeps_queries_of(plan, now, given.rate)
 
-  if ours.size > 0 {
+  if ours.last() is some(answer) {
     query_keeps_rules(plan, ours[..ours.size - 1], now, given, seen)
+    new_copy_is_explained(answer, now, given, seen)
+    copy_keeps_rules(
+      plan.after_query(ours[..ours.size - 1], now, given, seen),
+      Pending { answer, asked_at: now, heard_at: given.recent_hearing(answer, now, seen) },
+      given,
+      seen,
+    )
   }
 }
 
-spec fn Plan.covers_all(self, events: [Event], interface: Int) -> Bool {
+proof fn hearing_keeps_rules(plan: Plan, heard: [u8], now: Millis, given: Given, seen: Int) {
+  spec next = plan.after_hearing(heard, now, given)
+
+  require plan.is_justified(given, seen), plan.has_reached(now, given.rate)
+  require 0 <= seen < given.events.size, every event in given.events[..seen] { event.time <= now }
+  require rules.is_hearing(given.events[seen], given.interface, heard),
+    given.events[seen].time == now
+
+  claim next.is_justified(given, seen + 1) and next.clock <= now
+  claim next.keeps_queries_of(plan, now, given.rate)
+
+  prove every pending in plan.waiting { pending.heard_at is none or plan.clock == now }
+  prove every pending in plan.waiting {
+    if given.is_copy_of(pending, heard) {
+      given.explains(Pending { ..pending, heard_at: now }, now, seen + 1)
+    } else {
+      given.explains(pending, now, seen + 1) and given.explains(pending, plan.clock, seen + 1)
+    }
+  }
+}
+
+// An event that isn't a hearing on this interface cancels nothing.
+proof fn other_event_keeps_rules(plan: Plan, given: Given, seen: Int) {
+  require plan.is_justified(given, seen), 0 <= seen < given.events.size
+  require given.events[seen].interface != given.interface or given.events[seen].message is :query(_)
+  claim plan.is_justified(given, seen + 1)
+}
+
+spec fn Plan.covers_all(self, events: [Event], given: Given) -> Bool {
   every event in events {
-    if event.interface == interface and event.message is :query(ours) {
-      every answer in ours { @covers(answer, event.time) }
+    if event.interface == given.interface and event.message is :query(ours) {
+      every answer in ours { @covers(answer, event.time, given.rate) }
     }
   }
 }
@@ -105,7 +182,7 @@ proof fn events_keep_rules(given: Given, count: Int) {
 
   require is_in_order(given.events), 0 <= count <= given.events.size
 
-  claim next.is_justified(given, count) and next.covers_all(given.events[..count], given.interface)
+  claim next.is_justified(given, count) and next.covers_all(given.events[..count], given)
   claim next.clock <= if count == 0 { 0 } else { given.events[count - 1].time }
 
   if count > 0 {
@@ -113,8 +190,17 @@ proof fn events_keep_rules(given: Given, count: Int) {
     events_keep_rules(given, count - 1)
     turns_keep_rules(given.after_events(count - 1), event.time - 1, given, count - 1)
     plan = given.after_events(count - 1).after_turns(event.time - 1, given.rate)
-    if event.interface == given.interface and event.message is :query(ours) {
-      query_keeps_rules(plan, ours, event.time, given, count - 1)
+    prove plan.covers_all(given.events[..count - 1], given)
+    if event.interface != given.interface {
+      other_event_keeps_rules(plan, given, count - 1)
+    } else {
+      match event.message {
+        :query(ours) => {
+          query_keeps_rules(plan, ours, event.time, given, count - 1)
+          other_event_keeps_rules(next, given, count - 1)
+        }
+        :answer(heard) => hearing_keeps_rules(plan, heard, event.time, given, count - 1)
+      }
     }
   }
 }
@@ -124,8 +210,7 @@ proof fn plan_keeps_rules(given: Given) {
 
   require is_in_order(given.events)
 
-  claim final.is_justified(given, given.events.size)
-    and final.covers_all(given.events, given.interface)
+  claim final.is_justified(given, given.events.size) and final.covers_all(given.events, given)
   claim final.waiting.is_empty() or final.is_stuck(given.rate)
 
   events_keep_rules(given, given.events.size)
@@ -150,4 +235,20 @@ pub proof fn query_is_served(given: Given, schedule: [Entry], event: Event) {
   claim rules.is_served(event, schedule)
 
   plan_keeps_rules(given)
+}
+
+pub proof fn stuck_copy_was_not_heard(given: Given) {
+  require is_in_order(given.events), given.plan().is_stuck(given.rate)
+  claim any event in given.events {
+    rules.needs_send(event, given.events, given.answers, given.window_ms)
+  }
+
+  plan_keeps_rules(given)
+  stuck = given.plan().waiting[0]
+  prove stuck.heard_at is none and given.explains(stuck, given.plan().clock, given.events.size)
+  prove every event in given.events {
+    if event.time == stuck.asked_at and asks_for(event, given.interface, stuck.answer) {
+      rules.needs_send(event, given.events, given.answers, given.window_ms)
+    }
+  }
 }

@@ -1,5 +1,7 @@
 // The copies that are waiting on one interface. One that has been heard can leave from anywhere in
 // the queue, and no call has to search it.
+part queue_proofs
+
 import ./bucket { Millis }
 import ./services { AnswerId }
 
@@ -18,19 +20,19 @@ pub type Queue {
   tickets: Map<AnswerId, Size>,
   is_pending: List<Bool>,
 }
+  claim @slots.size == 0 or @slots.items()[0] is not none
+  claim finds_each_copy(@slots.items(), @first_ticket, @tickets, @is_pending)
+  claim lists_heard_copies(@slots.items(), @first_ticket, @heard.items())
+  claim is_heap(@heard.items(), is_earlier)
 
 // The copies, in the order that they were queued.
 pub spec fn Queue.items(self) -> [Pending] { copies_in(@slots.items()) }
 
-spec fn copies_in(slots: [Pending?]) -> [Pending] {
-  if slots.size == 0 { return [] }
-  earlier = copies_in(slots[..slots.size - 1])
-  if slots[slots.size - 1] is some(pending) { earlier + [pending] } else { earlier }
-}
-
 fn is_earlier(a: Size, b: Size) -> Bool { a < b }
 
 pub fn Queue.new(answer_count: Size) -> Queue {
+  claim result.items().is_empty()
+
   Queue {
     slots: Deque(),
     first_ticket: 0,
@@ -40,14 +42,27 @@ pub fn Queue.new(answer_count: Size) -> Queue {
   }
 }
 
-pub fn Queue.is_empty(self) -> Bool { @slots.is_empty() }
+pub fn Queue.is_empty(self) -> Bool {
+  claim result == @items().is_empty()
 
-pub fn Queue.has(self, answer: AnswerId) -> Bool { @is_pending[Int(answer)] }
+  @slots.is_empty()
+}
 
-pub fn Queue.has_heard(self) -> Bool { not @heard.is_empty() }
+pub fn Queue.has(self, answer: AnswerId) -> Bool {
+  claim result == @items().any(pending => pending.answer == answer)
+
+  @is_pending[Int(answer)]
+}
+
+pub fn Queue.has_heard(self) -> Bool {
+  claim result == @items().any(pending => pending.heard_at is not none)
+
+  not @heard.is_empty()
+}
 
 pub fn Queue.push(edit self, pending: Pending) {
   require not @has(pending.answer)
+  claim @items() == (old self).items() + [pending]
 
   ticket: Size = @first_ticket + @slots.size
   @slots.push_back(pending)
@@ -57,34 +72,62 @@ pub fn Queue.push(edit self, pending: Pending) {
 }
 
 pub fn Queue.mark_heard(edit self, answer: AnswerId, now: Millis) {
-  require @has(answer)
+  proved require @items().any(pending => pending.answer == answer)
+  claim @items() == (old self).items().map(pending => {
+    if pending.answer == answer { Pending { ..pending, heard_at: now } } else { pending }
+  })
 
   ticket = @tickets[answer]
   pending = @slots[ticket - @first_ticket] else panic("a ticket's copy has left")
+  proof marking(@slots.items(), ticket - @first_ticket, answer, now)
   @slots.set(ticket - @first_ticket, Pending { ..pending, heard_at: now })
   if pending.heard_at is none { @heard.push(ticket, is_earlier) }
 }
 
 pub fn Queue.pop_first(edit self) -> Pending {
   require not @is_empty()
+  claim result == (old self).items()[0] and @items() == (old self).items().without(0)
 
   @remove(0)
 }
 
 pub fn Queue.pop_first_heard(edit self) -> Pending {
   require @has_heard()
+  spec at = (old self).items().find_where(pending => pending.heard_at is not none) else 0
+  claim result == (old self).items()[at] and @items() == (old self).items().without(at)
 
+  proof heap_root_is_minimum(@heard.items(), is_earlier)
   ticket = @heard.peek() else panic("no copy was heard")
+  proof first_heard(@slots.items(), ticket - @first_ticket)
   @remove(ticket - @first_ticket)
 }
 
-// No copy that's ahead of this one may have been heard.
 fn Queue.remove(edit self, at: Int) -> Pending {
+  proved require 0 <= at < @slots.size and @slots.items()[at] is not none
+  proved require every ticket in @heard.items() { ticket >= @first_ticket + at }
+  spec ahead = copies_in((old @slots).items()[..at]).size
+  claim (old self).items().get(ahead) == result and @items() == (old self).items().without(ahead)
+
+  proof heap_root_is_minimum(@heard.items(), is_earlier)
+  proof removing(@slots.items(), at)
+  spec heard = @heard.items()
   pending = @slots[at] else panic("a ticket's copy has left")
   @slots.set(at, none)
   @is_pending[Int(pending.answer)] = false
-  if pending.heard_at is not none { @heard.pop(is_earlier) }
+  if pending.heard_at is not none {
+    prove heard[0] == @first_ticket + at
+    @heard.pop(is_earlier)
+    proof permutation_distinct(@heard.items() + [heard[0]], heard, ticket => ticket)
+    proof permutation_has_same_items(@heard.items() + [heard[0]], heard)
+  }
+
+  spec left = copies_in(@slots.items())
   while not @slots.is_empty() and @slots[0] is none {
+    invariant copies_in(@slots.items()) == left
+    invariant finds_each_copy(@slots.items(), @first_ticket, @tickets, @is_pending)
+    invariant lists_heard_copies(@slots.items(), @first_ticket, @heard.items())
+
+    proof skipping_gap(@slots.items())
     @slots.pop_front()
     @first_ticket += 1
   }

@@ -100,11 +100,28 @@ pub fn run(
     every entry in result { rules.was_asked_for(entry, log.events) }
   }
 
+  // A copy that could be canceled never gets the replay refused.
+  claim if fails {
+    any event in log.events {
+      rules.needs_send(event, log.events, offered.answers, settings.window_ms)
+    }
+  }
+
   claim terminates
 
   // The schedule can't show which set was used, but `compare` reports its time under that name.
   claim if design is :hash { SortedList.new never called }
   claim if design is :sorted { HashTable.new never called }
+
+  prove every interface in 0..log.interfaces.size {
+    if given(log, offered, settings, interface).plan().is_stuck(settings.rate) {
+      any event in log.events {
+        rules.needs_send(event, log.events, offered.answers, settings.window_ms)
+      }
+    }
+  } by {
+    plan.stuck_copy_was_not_heard(given(log, offered, settings, interface))
+  }
 
   schedule = match design {
     :hash => run_with(log, offered, settings, HashTable.new(settings.window_ms, key))

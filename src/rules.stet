@@ -133,6 +133,17 @@ pub spec fn is_served(event: Event, schedule: [Entry]) -> Bool {
   }
 }
 
+// The event asks for an answer that no other host gave, in the window before it or ever after.
+pub spec fn needs_send(event: Event, events: [Event], answers: [List<u8>], window_ms: Int) -> Bool {
+  event.message is :query(ours) and any answer in ours {
+    every other in events {
+      not (answers.get(Int(answer)) is some(bytes)
+        and is_hearing(other, event.interface, bytes)
+        and event.time - window_ms <= other.time)
+    }
+  }
+}
+
 // Each interface's decisions can be listed together in only one order.
 pub proof fn one_way_to_merge(a: [Entry], b: [Entry], interface_count: Int) {
   require is_listed_in_order(a), every entry in a { entry.0 < interface_count }

@@ -97,16 +97,59 @@ fn Scheduler.queue_all(
   claim @plan(interface)
     == (old self).plan(interface).after_query(ours, now, @given(interface), seen)
 
-  edit outbox = @outboxes[interface]
-  was_due = outbox.next_turn()
-  for answer in ours {
-    if outbox.has(answer) { continue }
-    last_heard = set.last_heard(interface, @offered.answers[answer])
-    is_heard = last_heard is some(time) and is_recent(time, now, @settings.window_ms)
-    outbox.add(answer, now, if is_heard { last_heard } else { none })
+  was_due = @outboxes[interface].next_turn()
+  for done, answer in ours {
+    invariant @changes_only(interface, old self)
+    invariant @is_awaiting_turn(interface, now, old self)
+    invariant @plan(interface)
+      == (old self).plan(interface).after_query(ours[..done], now, @given(interface), seen)
+
+    if @outboxes[interface].has(answer) { continue }
+    heard_at = @recent_hearing(interface, answer, now, set, seen)
+    @outboxes[interface].add(answer, now, heard_at)
   }
 
   @add_turn(interface, was_due)
+}
+
+// Only the interface's queue has changed, and it isn't due before `now`.
+spec fn Scheduler.is_awaiting_turn(self, interface: Int, now: Int, before: Scheduler) -> Bool {
+  @turns == before.turns
+    and @schedule == before.schedule
+    and @outboxes.size == before.outboxes.size
+    and every each, outbox in @outboxes {
+      if each == interface {
+        identical(outbox.bucket, before.outboxes[each].bucket)
+          and outbox.clock <= now
+          and (not outbox.has_turn() or outbox.due_at() >= now)
+      } else {
+        identical(outbox, before.outboxes[each])
+      }
+    }
+}
+
+// Returns when the answer was last heard on the interface, if that's within the window.
+fn Scheduler.recent_hearing(
+  self,
+  interface: InterfaceId,
+  answer: AnswerId,
+  now: Millis,
+  set: any SuppressionSet,
+  seen: ProofOnly<Int>,
+) -> Millis? {
+  proved require 0 <= seen <= @log.events.size
+  proved require set.window() == @settings.window_ms
+    and is_up_to_date(set, @log.events[..seen], now)
+  claim result == @given(interface).recent_hearing(answer, now, seen)
+
+  bytes = @offered.answers[answer]
+  spec truth = rules.last_heard(@log.events[..seen], interface, bytes, now)
+  prove if truth is some(time) and now - time <= @settings.window_ms {
+    set.holds(Heard { interface, answer: bytes, time })
+  }
+
+  heard_at = try set.last_heard(interface, bytes)
+  if is_recent(heard_at, now, @settings.window_ms) { heard_at } else { none }
 }
 
 // If a copy of this answer is waiting on the interface, it's now due to be canceled.
