@@ -84,8 +84,7 @@ pub fn Outbox.hear(edit self, answer: AnswerId, now: Millis) {
 pub fn Outbox.next_turn(self) -> Millis? {
   claim if @has_turn() { result is some(time) and time == @due_at() } else { result is none }
 
-  // No answer waits while the bucket holds a token, and it gets no turn only if none will ever
-  // come.
+  // No answer waits while the bucket holds a token, or is given up on if one will ever come.
   claim if result is some(time) and time > @clock { @bucket.tokens_at(time - 1) == 0 }
   claim if result is none and not @waiting().is_empty() { @bucket.tokens_at(Int.max_value()) == 0 }
 

@@ -67,19 +67,6 @@ spec fn Plan.has_reached(self, now: Int, rate: Rate) -> Bool {
   @clock <= now and not @has_turn_by(now - 1, rate)
 }
 
-proof fn turn_keeps_rules(plan: Plan, through: Int, given: Given, seen: Int) {
-  spec next = plan.after_turn(given.rate)
-
-  require plan.has_turn_by(through, given.rate), plan.is_justified(given, seen)
-  require every at, event in given.events { at < seen or event.time > through }
-
-  claim next.is_justified(given, seen) and next.clock <= through
-  claim next.keeps_queries_of(plan, Int.max_value(), given.rate)
-
-  prove every pending in next.waiting { given.explains(pending, next.clock, seen) }
-  prove given.allows((given.interface, next.decided[plan.decided.size]))
-}
-
 proof fn turns_keep_rules(plan: Plan, through: Int, given: Given, seen: Int) {
   spec next = plan.after_turns(through, given.rate)
 
@@ -92,30 +79,8 @@ proof fn turns_keep_rules(plan: Plan, through: Int, given: Given, seen: Int) {
   claim next.keeps_queries_of(plan, Int.max_value(), given.rate)
 
   if plan.has_turn_by(through, given.rate) {
-    turn_keeps_rules(plan, through, given, seen)
     turns_keep_rules(plan.after_turn(given.rate), through, given, seen)
   }
-}
-
-proof fn copy_keeps_rules(plan: Plan, new: Pending, given: Given, seen: Int) {
-  spec next = plan.with_copy(new)
-  spec now = new.asked_at
-
-  require plan.is_justified(given, seen), plan.has_reached(now, given.rate)
-  require given.explains(new, now, seen)
-
-  claim next.is_justified(given, seen) and next.has_reached(now, given.rate)
-  claim next.covers(new.answer, now, given.rate) and next.keeps_queries_of(plan, now, given.rate)
-}
-
-proof fn new_copy_is_explained(answer: AnswerId, now: Millis, given: Given, seen: Int) {
-  require 0 <= seen <= given.events.size, given.was_asked(answer, now)
-  require every event in given.events[..seen] { event.time <= now }
-  claim given.explains(
-    Pending { answer, asked_at: now, heard_at: given.recent_hearing(answer, now, seen) },
-    now,
-    seen,
-  )
 }
 
 proof fn query_keeps_rules(plan: Plan, ours: [AnswerId], now: Millis, given: Given, seen: Int) {
@@ -129,15 +94,8 @@ proof fn query_keeps_rules(plan: Plan, ours: [AnswerId], now: Millis, given: Giv
   claim every answer in ours { next.covers(answer, now, given.rate) }
   claim next.keeps_queries_of(plan, now, given.rate)
 
-  if ours.last() is some(answer) {
+  if ours.size > 0 {
     query_keeps_rules(plan, ours[..ours.size - 1], now, given, seen)
-    new_copy_is_explained(answer, now, given, seen)
-    copy_keeps_rules(
-      plan.after_query(ours[..ours.size - 1], now, given, seen),
-      Pending { answer, asked_at: now, heard_at: given.recent_hearing(answer, now, seen) },
-      given,
-      seen,
-    )
   }
 }
 
@@ -151,22 +109,6 @@ proof fn hearing_keeps_rules(plan: Plan, heard: [u8], now: Millis, given: Given,
 
   claim next.is_justified(given, seen + 1) and next.clock <= now
   claim next.keeps_queries_of(plan, now, given.rate)
-
-  prove every pending in plan.waiting { pending.heard_at is none or plan.clock == now }
-  prove every pending in plan.waiting {
-    if given.is_copy_of(pending, heard) {
-      given.explains(Pending { ..pending, heard_at: now }, now, seen + 1)
-    } else {
-      given.explains(pending, now, seen + 1) and given.explains(pending, plan.clock, seen + 1)
-    }
-  }
-}
-
-// An event that isn't a hearing on this interface cancels nothing.
-proof fn other_event_keeps_rules(plan: Plan, given: Given, seen: Int) {
-  require plan.is_justified(given, seen), 0 <= seen < given.events.size
-  require given.events[seen].interface != given.interface or given.events[seen].message is :query(_)
-  claim plan.is_justified(given, seen + 1)
 }
 
 spec fn Plan.covers_all(self, events: [Event], given: Given) -> Bool {
@@ -190,15 +132,9 @@ proof fn events_keep_rules(given: Given, count: Int) {
     events_keep_rules(given, count - 1)
     turns_keep_rules(given.after_events(count - 1), event.time - 1, given, count - 1)
     plan = given.after_events(count - 1).after_turns(event.time - 1, given.rate)
-    prove plan.covers_all(given.events[..count - 1], given)
-    if event.interface != given.interface {
-      other_event_keeps_rules(plan, given, count - 1)
-    } else {
+    if event.interface == given.interface {
       match event.message {
-        :query(ours) => {
-          query_keeps_rules(plan, ours, event.time, given, count - 1)
-          other_event_keeps_rules(next, given, count - 1)
-        }
+        :query(ours) => query_keeps_rules(plan, ours, event.time, given, count - 1)
         :answer(heard) => hearing_keeps_rules(plan, heard, event.time, given, count - 1)
       }
     }
@@ -244,11 +180,4 @@ pub proof fn stuck_copy_was_not_heard(given: Given) {
   }
 
   plan_keeps_rules(given)
-  stuck = given.plan().waiting[0]
-  prove stuck.heard_at is none and given.explains(stuck, given.plan().clock, given.events.size)
-  prove every event in given.events {
-    if event.time == stuck.asked_at and asks_for(event, given.interface, stuck.answer) {
-      rules.needs_send(event, given.events, given.answers, given.window_ms)
-    }
-  }
 }

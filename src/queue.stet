@@ -96,7 +96,6 @@ pub fn Queue.pop_first_heard(edit self) -> Pending {
   spec at = (old self).items().find_where(pending => pending.heard_at is not none) else 0
   claim result == (old self).items()[at] and @items() == (old self).items().without(at)
 
-  proof heap_root_is_minimum(@heard.items(), is_earlier)
   ticket = @heard.peek() else panic("no copy was heard")
   proof first_heard(@slots.items(), ticket - @first_ticket)
   @remove(ticket - @first_ticket)
@@ -118,12 +117,9 @@ fn Queue.remove(edit self, at: Int) -> Pending {
     prove heard[0] == @first_ticket + at
     @heard.pop(is_earlier)
     proof permutation_distinct(@heard.items() + [heard[0]], heard, ticket => ticket)
-    proof permutation_has_same_items(@heard.items() + [heard[0]], heard)
   }
 
-  spec left = copies_in(@slots.items())
   while not @slots.is_empty() and @slots[0] is none {
-    invariant copies_in(@slots.items()) == left
     invariant finds_each_copy(@slots.items(), @first_ticket, @tickets, @is_pending)
     invariant lists_heard_copies(@slots.items(), @first_ticket, @heard.items())
 

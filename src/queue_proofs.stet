@@ -52,31 +52,9 @@ spec fn lists_heard_copies(slots: [Pending?], first_ticket: Int, heard: [Size]) 
 
 spec fn is_heard(slot: Pending?) -> Bool { slot is some(pending) and pending.heard_at is not none }
 
-proof fn splitting(slots: [Pending?], at: Int) {
-  require 0 <= at <= slots.size
-  decreases slots.size
-  claim copies_in(slots) == copies_in(slots[..at]) + copies_in(slots[at..])
-
-  if at < slots.size { splitting(slots[..slots.size - 1], at) }
-}
-
-proof fn around(slots: [Pending?], at: Int) {
-  require 0 <= at < slots.size
-  claim copies_in(slots)
-    == if slots[at] is some(pending) {
-      copies_in(slots[..at]) + [pending] + copies_in(slots[at + 1..])
-    } else {
-      copies_in(slots[..at]) + copies_in(slots[at + 1..])
-    }
-
-  splitting(slots, at + 1)
-}
-
 proof fn skipping_gap(slots: [Pending?]) {
   require slots.size > 0, slots[0] is none
   claim copies_in(slots[1..]) == copies_in(slots)
-
-  around(slots, 0)
 }
 
 proof fn removing(slots: [Pending?], at: Int) {
@@ -85,9 +63,6 @@ proof fn removing(slots: [Pending?], at: Int) {
   spec ahead = copies_in(slots[..at]).size
   claim ahead < copies_in(slots).size and slots[at] == copies_in(slots)[ahead]
   claim copies_in(slots.with_item_at(at, none)) == copies_in(slots).without(ahead)
-
-  around(slots, at)
-  around(slots.with_item_at(at, none), at)
 }
 
 proof fn first_heard(slots: [Pending?], at: Int) {
@@ -95,8 +70,6 @@ proof fn first_heard(slots: [Pending?], at: Int) {
   require every earlier in 0..at { not is_heard(slots[earlier]) }
   claim copies_in(slots).find_where(pending => pending.heard_at is not none)
     == copies_in(slots[..at]).size
-
-  around(slots, at)
 }
 
 proof fn marking(slots: [Pending?], at: Int, answer: AnswerId, now: Millis) {
@@ -110,10 +83,5 @@ proof fn marking(slots: [Pending?], at: Int, answer: AnswerId, now: Millis) {
       == copies_in(slots).map(pending => {
         if pending.answer == answer { Pending { ..pending, heard_at: now } } else { pending }
       })
-  }
-
-  around(slots, at)
-  if slots[at] is some(marked) {
-    around(slots.with_item_at(at, Pending { ..marked, heard_at: now }), at)
   }
 }

@@ -199,10 +199,12 @@ fn run_with(
     invariant scheduler.is_for_same_replay(start)
       and scheduler.is_sound()
       and scheduler.has_reached(now)
-    invariant set.window() == settings.window_ms and is_up_to_date(set, log.events[..done], now)
     invariant every each in 0..log.interfaces.size {
       scheduler.plan(each) == start.given(each).after_events(done)
     }
+
+    // The set has taken in the events so far, which is all that a query asks it about.
+    invariant set.window() == settings.window_ms and is_up_to_date(set, log.events[..done], now)
 
     proof suppression.stays_up_to_date(set, log.events[..done], now, time)
 
