@@ -11,11 +11,22 @@ cmp hash.out sorted.out
 
 # Go through the log and the decisions together, remembering every answer that was ever heard.
 sort -s -n -k 1,1 log hash.out | awk '
-  $3 == "answer" { heard[$2, $4] = $1 }
+  $3 == "answer" {
+    if (($2, $4) in heard && heard[$2, $4] < $1) heard_before[$2, $4] = heard[$2, $4]
+    heard[$2, $4] = $1
+  }
   $3 == "sent" || $3 == "canceled" {
     is_recent = (($2, $4) in heard) && $1 - heard[$2, $4] <= 1000
     if (is_recent != ($3 == "canceled") || (is_recent && $8 != heard[$2, $4])) {
       print "wrong decision: " $0
+      wrong++
+    }
+
+    # If the copy waited, nothing that was heard before this millisecond could have canceled it.
+    hearing = ($2, $4) in heard ? heard[$2, $4] : ""
+    if (hearing == $1) hearing = ($2, $4) in heard_before ? heard_before[$2, $4] : ""
+    if ($1 > $6 && hearing != "" && hearing >= $6 - 1000) {
+      print "late decision: " $0
       wrong++
     }
     count[$3]++
