@@ -26,10 +26,10 @@ rules.
 The totals go to standard error. `compare` times whole replays, without the reading and printing:
 
     $ examples/busy_log.sh 1000000 2000 | tmp/suppressor compare examples/services.txt -
-    1,000,000 events, and both designs agree: 424 sent, 196 canceled
+    1,000,000 events, and both designs agree: 424 sent, 36518 canceled
              a call     best  spread  rounds            rate  against sorted
-    hash    37.1 ms  32.3 ms   18.2%      28  27.0 Mevents/s  4.59x faster
-    sorted   231 ms   191 ms   17.4%       6  4.33 Mevents/s
+    hash    88.6 ms  52.0 ms   31.4%      14  11.3 Mevents/s  3.22x faster
+    sorted   301 ms   275 ms    5.7%       6  3.32 Mevents/s
 
 | Option | Default | Meaning |
 |-|-|-|
@@ -61,18 +61,19 @@ That query or answer is taken for a different one.
 ## What's checked
 **Proved,** of the whole schedule, for every log and setting and with either design (`run` in
 src/replay.stet):
-- An answer is never sent if it was heard on that interface within the window. It's canceled only if
-  it was, and the time that's given is that of the latest such hearing.
+- A copy is never sent if its answer was heard on that interface while it waited, or within the
+  window before its query. It's canceled only if it was, in the first millisecond that it could be,
+  and the hearing that's given is the latest.
 - Over any stretch of time, an interface sends at most one bucketful, plus one answer for each
   refill time.
 - Each of a query's answers is sent or canceled, no earlier than the query, and nothing is announced
   that wasn't asked for.
-- Each interface makes exactly the decisions of a plain description, src/plan.stet: its copies go in
-  the order that they were queued, each as soon as the bucket holds a token. They're listed by time,
-  and then by interface.
+- Each interface makes exactly the decisions of a plain description, src/plan.stet: the copies that
+  aren't canceled go in the order that they were queued, each as soon as the bucket holds a token.
+  Decisions are listed by time, then by interface, and then in the order of the queue.
 - The sorted list and the hash table give the same schedule, whatever the key.
-- A replay always ends. Once a log has been read, it's refused only if a copy would have to wait
-  past the latest time, and then both designs refuse it.
+- A replay always ends. Once a log has been read, it's refused only if a copy that no hearing
+  cancels would have to wait past the latest time, and then both designs refuse it.
 
 **Proved,** of the parts:
 - An answer is sent only when the bucket holds a token, and it uses exactly one. A canceled answer
@@ -95,6 +96,7 @@ printed. They say nothing about a run that panics or runs out of memory.
   byte-order marks.
 - That no input makes it panic.
 - That both sets drop old answers, so that their size follows the window and not the log.
+- That canceling from a long queue is quick.
 - The rest of `compare`'s table, such as its baseline and its rates.
 
 **Checked at run time:** `compare` still replays its log with both designs first, and stops with a
