@@ -8,17 +8,22 @@ None.
 2. A bucket never holds more than its capacity, so a long silence never buys a flood.
 3. We never send an answer that was heard on the same interface within the window. Once another host
    gives an answer, no copy of it that was waiting there is ever sent, however long the queue is.
-4. We never hold an answer back for any other reason: not for one that was heard outside the window
-   or on another interface, or that's only similar.
-5. No query for a service of ours is forgotten. Each of its answers is either canceled, or sent in
-   order as soon as the bucket allows.
-6. The sorted list and the hash table make the same decision for every answer in every log.
-7. `compare` times replays with the user's settings.
+4. We never cancel an answer for any other reason: not for one that was heard outside the window or
+   on another interface, or that's only similar.
+5. No query for a service of ours is forgotten. Each of its answers is either canceled or sent.
+6. No copy is sent before its delay has passed, and no ready copy is left waiting while its
+   interface's bucket holds a token. Of the ready copies, the one that was queued first goes first.
+7. The sorted list and the hash table make the same decision for every answer in every log.
+8. `compare` times replays with the user's settings.
+9. `summary` describes exactly the schedule that `replay` lists for the same input and options.
 
 ## Other rules
 - A copy is canceled in the first millisecond in which it's waiting and its answer has been heard
   within the window, both ends included. That's the time of its query or of the hearing, even with
-  `--window-ms 0`. Its place in the queue and the tokens in the bucket make no difference.
+  `--window-ms 0`. Its delay, its place in the queue and the bucket's tokens make no difference.
+- A copy is ready from its asked time plus its delay. Until then it keeps its place in the queue,
+  neither uses nor reserves a token, and holds up no other copy. Later queries join it, and move
+  neither its asked time nor its ready time.
 - A canceled copy uses no token, and leaves the queue. Its line gives the latest hearing. A query in
   a later millisecond makes a new copy, at the back of the queue and with its own asked time.
 - All the lines of one millisecond are taken in before anything is decided in it. So a query joins a
@@ -34,11 +39,15 @@ None.
   recording has to leave out our own.
 - A log whose times go backward is refused, since sorting it could hide a clock that was reset.
 - A last line with no line end is accepted.
-- An answer that's listed twice in the services file is offered once.
+- An answer's own delay, even 0, is used in place of `--delay-ms`.
+- An answer that's listed twice in the services file is offered once. The later line is refused if
+  the two give different delays, or only one gives a delay. `delay 5` and `delay 05` are the same.
+- In `summary`, a send counts as repeated once at most, but one hearing can repeat several sends.
 - A file may begin with a UTF-8 byte-order mark. One of our answers or a comment is refused if it
   has a later mark, a zero byte or a CR inside it. What other hosts sent may have marks and zeros.
 - The replay goes on past the log's last line, until nothing is pending.
 - Times are whole milliseconds from 0 to 2^63 - 1. A replay that would have to send a copy later is
-  refused. A copy that's canceled by then doesn't count, however late its turn would have been.
+  refused, whether for its delay or for a token. A copy that's canceled by then doesn't count,
+  however late its turn would have been.
 - It's sized for several interfaces. Each one takes a byte for each of our answers, so 50,000 of
   both take 2.4 GB. A query goes through all of its service's answers, even those that are waiting.
