@@ -1,13 +1,13 @@
 // One interface's pending answers, and the decision to send or cancel each of them.
 import ./bucket { Bucket, Millis, Rate }
-import ./queue { Pending, Queue }
+import ./queue { Pending, Queue, first_ready_at }
 import ./services { AnswerId }
 
 pub type Outcome = sent | canceled(heard_at: Millis)
 
 pub data Decision { time: Millis, answer: AnswerId, asked_at: Millis, outcome: Outcome }
 
-// The next token would come after the largest time that there is.
+// A copy would have no token, or not be ready, until after the largest time that there is.
 pub data OutOfTime {}
 
 OutOfTime is Shown {
@@ -18,7 +18,7 @@ OutOfTime is Shown {
 
 // `clock` is the time at which a copy was last queued, heard or decided.
 pub type Outbox { pub readonly bucket: Bucket, queue: Queue, pub readonly clock: Millis }
-  claim @bucket.counted_at <= @clock
+  claim @bucket.counted_at <= @clock and @queue.is_not_ahead_of(@clock)
 
 pub spec fn Outbox.waiting(self) -> [Pending] { @queue.items() }
 
@@ -27,9 +27,10 @@ pub spec fn Outbox.token_at(self) -> Int {
   max(@clock, @bucket.rate.first_token_at(@bucket.full_at()))
 }
 
-// When the next turn comes. A copy that was heard doesn't wait for a token.
+// When the next turn comes. A copy that was heard waits neither for a token nor to be ready.
 pub spec fn Outbox.due_at(self) -> Int {
-  if @waiting().any(pending => pending.heard_at is not none) { @clock } else { @token_at() }
+  if @waiting().any(pending => pending.heard_at is not none) { return @clock }
+  max(@token_at(), first_ready_at(@waiting()))
 }
 
 pub spec fn Outbox.has_turn(self) -> Bool {
@@ -57,13 +58,13 @@ pub fn Outbox.has(self, answer: AnswerId) -> Bool {
 }
 
 // Queues a copy of the answer. `heard_at` is its latest hearing, if that's within the window.
-pub fn Outbox.add(edit self, answer: AnswerId, now: Millis, heard_at: Millis?) {
+pub fn Outbox.add(edit self, answer: AnswerId, now: Millis, delay_ms: Millis, heard_at: Millis?) {
   require now >= @clock and not @has(answer)
   claim identical(@bucket, old @bucket) and @clock == now
-  claim @waiting() == (old self).waiting() + [Pending { answer, asked_at: now, heard_at }]
+  claim @waiting() == (old self).waiting() + [Pending { answer, asked_at: now, delay_ms, heard_at }]
 
   @clock = now
-  @queue.push(Pending { answer, asked_at: now, heard_at })
+  @queue.push(Pending { answer, asked_at: now, delay_ms, heard_at })
 }
 
 // Notes that another host gave an answer that's waiting, so that its copy is canceled at `now`.
@@ -79,17 +80,27 @@ pub fn Outbox.hear(edit self, answer: AnswerId, now: Millis) {
   @queue.mark_heard(answer, now)
 }
 
-// Returns when a copy can next be sent or canceled. That's none if nothing is waiting, or if the
-// next token would come too late.
+// Returns when a copy can next be sent or canceled. That's none if nothing is waiting, or if that
+// would be too late to be a Millis.
 pub fn Outbox.next_turn(self) -> Millis? {
   claim if @has_turn() { result is some(time) and time == @due_at() } else { result is none }
 
-  // No answer waits while the bucket holds a token, or is given up on if one will ever come.
-  claim if result is some(time) and time > @clock { @bucket.tokens_at(time - 1) == 0 }
-  claim if result is none and not @waiting().is_empty() { @bucket.tokens_at(Int.max_value()) == 0 }
+  // No ready copy waits while the bucket holds a token, or is given up on if one will ever come.
+  claim every pending in @waiting() {
+    if result is some(time) and time > max(@clock, pending.ready_at()) {
+      @bucket.tokens_at(time - 1) == 0
+    }
+  }
+
+  claim every pending in @waiting() {
+    if result is none and pending.ready_at() <= Int.max_value() {
+      @bucket.tokens_at(Int.max_value()) == 0
+    }
+  }
 
   if @queue.is_empty() { return none }
-  if @queue.has_heard() { @clock } else { @bucket.next_token_at(@clock) }
+  if @queue.has_heard() { return @clock }
+  @bucket.next_token_at(try @queue.next_ready_at(@clock))
 }
 
 // Sends or cancels one copy, at the time that `next_turn` gave.
@@ -99,20 +110,18 @@ pub fn Outbox.take_turn(edit self, time: Millis) -> Decision {
   claim @bucket.rate == old @bucket.rate
   claim result.time == time and @clock == time
 
-  // The copy that has waited longest leaves. Without a token, the first that was heard does.
+  // The first copy that was heard leaves, unless there's a token and a ready one is ahead of it.
   spec before = (old self).waiting()
-  spec at = if (old self).token_at() <= time {
-    0
-  } else {
-    before.find_where(pending => pending.heard_at is not none) else 0
-  }
-
+  spec had_token = (old self).token_at() <= time
+  spec at = before.find_where(pending => pending.can_leave(time, had_token)) else 0
   claim result.answer == before[at].answer and result.asked_at == before[at].asked_at
   claim @waiting() == before.without(at)
 
   // It's canceled if it was heard, and for no other reason.
   claim result.outcome
     == if before[at].heard_at is some(heard_at) { :canceled(heard_at) } else { :sent }
+
+  claim if result.outcome is :sent { before[at].ready_at() <= time }
 
   // A send needs a token and uses it, and a canceled copy uses none.
   claim if result.outcome is :sent {
@@ -124,13 +133,8 @@ pub fn Outbox.take_turn(edit self, time: Millis) -> Decision {
 
   claim if result.outcome is :canceled(_) { identical(@bucket, old @bucket) }
 
-  has_token = @bucket.next_token_at(@clock) == time
-  Pending { answer, asked_at, heard_at } = if has_token {
-    @queue.pop_first()
-  } else {
-    @queue.pop_first_heard()
-  }
-
+  has_token = @bucket.next_token_at(time) == time
+  Pending { answer, asked_at, heard_at, .. } = @queue.pop(time, has_token)
   @clock = time
   if heard_at is some(hearing) {
     return Decision { time, answer, asked_at, outcome: :canceled(hearing) }

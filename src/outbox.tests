@@ -1,11 +1,11 @@
 import ./services { Services }
 
 // Returns an outbox that earns a token every 10 ms, in which three answers were queued at time 100.
-fn three_waiting() -> (Outbox, List<AnswerId>) {
+fn three_waiting(delays: [Millis; 3] = [0, 0, 0]) -> (Outbox, List<AnswerId>) {
   offered = Services.parse("a=1\na=2\na=3")
   ids = copy offered.answers_for("a")
   var outbox = Outbox.new(Rate { capacity: 1, refill_ms: 10 }, ids.size)
-  for id in ids { outbox.add(id, 100, none) }
+  for at, id in ids { outbox.add(id, 100, delays[at], none) }
   (outbox, ids)
 }
 
@@ -37,4 +37,21 @@ test "a copy that's heard waits neither for a token nor for the copies ahead of 
   expect outbox.decide_next()
     == Decision { time: 103, answer: ids[2], asked_at: 100, outcome: :canceled(103) }
   expect outbox.next_turn() == 110
+}
+
+test "a copy that isn't ready holds up no other, and keeps its place" {
+  var (outbox, ids) = three_waiting([5, 0, 0])
+  for (time, at) in [(100, 1), (110, 0), (120, 2)] {
+    expect outbox.decide_next() == Decision { time, answer: ids[at], asked_at: 100, outcome: :sent }
+  }
+}
+
+test "a canceled copy's ready time brings no turn" {
+  var (outbox, ids) = three_waiting([20, 50, Int.max_value()])
+  expect outbox.next_turn() == 120
+  for (time, at, next) in [(101, 0, some(150)), (102, 1, none), (103, 2, none)] {
+    outbox.hear(ids[at], time)
+    expect outbox.decide_next().time == time
+    expect outbox.next_turn() == next
+  }
 }

@@ -5,7 +5,7 @@ part plan_proofs
 import ./bucket { Millis, Rate }
 import ./log { Event, is_in_order }
 import ./outbox { Decision, Outcome }
-import ./queue { Pending }
+import ./queue { Pending, first_ready_at }
 import ./rules { Entry, asks_for, decisions_on, last_heard }
 import ./services { AnswerId }
 
@@ -46,8 +46,12 @@ pub spec fn Given.after_events(self, count: Int) -> Plan {
 // `seen` is how many events came before the query.
 pub spec fn Plan.after_query(self, ours: [AnswerId], now: Millis, given: Given, seen: Int) -> Plan {
   answer = ours.last() else return self
-  @after_query(ours[..ours.size - 1], now, given, seen)
-    .with_copy(Pending { answer, asked_at: now, heard_at: given.recent_hearing(answer, now, seen) })
+  @after_query(ours[..ours.size - 1], now, given, seen).with_copy(Pending {
+    answer,
+    asked_at: now,
+    delay_ms: 0,
+    heard_at: given.recent_hearing(answer, now, seen),
+  })
 }
 
 pub spec fn Given.recent_hearing(self, answer: AnswerId, now: Int, seen: Int) -> Millis? {
@@ -93,19 +97,22 @@ pub spec fn Plan.has_turn_by(self, through: Int, rate: Rate) -> Bool {
 
 pub spec fn Plan.token_at(self, rate: Rate) -> Int { max(@clock, rate.first_token_at(@full_at)) }
 
-// A turn comes at once if a copy was heard, and otherwise as soon as the bucket holds a token.
+// A turn comes at once if a copy was heard, and otherwise as soon as the bucket holds a token and
+// some copy is ready.
 pub spec fn Plan.due_at(self, rate: Rate) -> Int {
-  if @waiting.any(pending => pending.heard_at is not none) { @clock } else { @token_at(rate) }
+  if @waiting.any(pending => pending.heard_at is not none) { return @clock }
+  max(@token_at(rate), first_ready_at(@waiting))
 }
 
-// While there's a token, copies leave from the front. After that, only those that were heard do.
+// Copies leave in the order of the queue: those that were heard, and while there's a token, those
+// that are ready.
 pub spec fn Plan.after_turn(self, rate: Rate) -> Plan {
   require @has_turn_by(Int.max_value(), rate)
 
   time = @due_at(rate)
-  first_heard = @waiting.find_where(pending => pending.heard_at is not none) else 0
-  at = if @token_at(rate) <= time { 0 } else { first_heard }
-  Pending { answer, asked_at, heard_at } = @waiting[at]
+  has_token = @token_at(rate) <= time
+  at = @waiting.find_where(pending => pending.can_leave(time, has_token)) else 0
+  Pending { answer, asked_at, heard_at, .. } = @waiting[at]
   outcome: Outcome = if heard_at is some(hearing) { :canceled(hearing) } else { :sent }
   Plan {
     full_at: if outcome is :sent { max(@full_at, time) + rate.refill_ms } else { @full_at },
@@ -115,7 +122,7 @@ pub spec fn Plan.after_turn(self, rate: Rate) -> Plan {
   }
 }
 
-// A copy is left that nobody else gave, and the next token would come after the latest time.
+// A copy is left that nobody else gave, and its turn would come after the latest time.
 pub spec fn Plan.is_stuck(self, rate: Rate) -> Bool {
   not @waiting.is_empty() and @due_at(rate) > Int.max_value()
 }

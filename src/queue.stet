@@ -1,15 +1,38 @@
-// The copies that are waiting on one interface. One that has been heard can leave from anywhere in
-// the queue, and no call has to search it.
+// The copies that are waiting on one interface. One that's ready or has been heard can leave from
+// anywhere in the queue, and no call has to search it.
 part queue_proofs
 
 import ./bucket { Millis }
+import ./lineup { Lineup, Place }
 import ./services { AnswerId }
 
 // `heard_at` is the hearing that's about to cancel the copy, if there is one.
-pub data Pending { answer: AnswerId, asked_at: Millis, heard_at: Millis? }
+pub data Pending { answer: AnswerId, asked_at: Millis, delay_ms: Millis, heard_at: Millis? }
+
+// This may be too late to be a Millis.
+pub spec fn Pending.ready_at(self) -> Int { @asked_at + @delay_ms }
+
+// Whether the copy could be canceled at `now`, or else sent if there's a token.
+pub spec fn Pending.can_leave(self, now: Int, has_token: Bool) -> Bool {
+  @heard_at is not none or (has_token and @ready_at() <= now)
+}
+
+// The earliest time at which any of the copies is ready.
+pub spec fn first_ready_at(copies: [Pending]) -> Int {
+  claim every pending in copies { result <= pending.ready_at() }
+  claim copies.is_empty() or any pending in copies { result == pending.ready_at() }
+
+  last = copies.last() else return 0
+  if copies.size == 1 { return last.ready_at() }
+  min(first_ready_at(copies[..copies.size - 1]), last.ready_at())
+}
 
 // Each copy gets the next ticket, and is in the slot at `ticket - first_ticket`. It leaves a gap
 // there, until the gap reaches the front. `heard` has the tickets of the copies that were heard.
+//
+// Any other copy's ticket is in `delayed`, by its ready time, and later in `ready`, by its place in
+// the queue. It's in neither if it will never be ready. The ticket of a copy that has left stays
+// there until it comes first.
 //
 // `tickets` has each answer's latest ticket. `is_pending` is kept beside it since a query asks
 // about all of a service's answers, and a byte is far quicker to test.
@@ -17,6 +40,8 @@ pub type Queue {
   slots: Deque<Pending?>,
   first_ticket: Size,
   heard: Heap<Size>,
+  delayed: Lineup,
+  ready: Lineup,
   tickets: Map<AnswerId, Size>,
   is_pending: List<Bool>,
 }
@@ -24,19 +49,29 @@ pub type Queue {
   claim finds_each_copy(@slots.items(), @first_ticket, @tickets, @is_pending)
   claim lists_heard_copies(@slots.items(), @first_ticket, @heard.items())
   claim is_heap(@heard.items(), is_earlier)
+  claim lists_other_copies(@slots.items(), @first_ticket, @delayed, @ready)
+  claim starts_with_copy(@delayed, @slots.items(), @first_ticket)
+  claim starts_with_copy(@ready, @slots.items(), @first_ticket)
 
 // The copies, in the order that they were queued.
 pub spec fn Queue.items(self) -> [Pending] { copies_in(@slots.items()) }
 
+// No copy has been taken for ready that isn't ready at `now`.
+pub spec fn Queue.is_not_ahead_of(self, now: Int) -> Bool {
+  are_ready(@ready, @slots.items(), @first_ticket, now)
+}
+
 fn is_earlier(a: Size, b: Size) -> Bool { a < b }
 
 pub fn Queue.new(answer_count: Size) -> Queue {
-  claim result.items().is_empty()
+  claim result.items().is_empty() and result.is_not_ahead_of(0)
 
   Queue {
     slots: Deque(),
     first_ticket: 0,
     heard: Heap(),
+    delayed: Lineup.new(),
+    ready: Lineup.new(),
     tickets: Map(),
     is_pending: List.filled(answer_count, false),
   }
@@ -60,19 +95,41 @@ pub fn Queue.has_heard(self) -> Bool {
   not @heard.is_empty()
 }
 
+// Returns the first time from `now` on at which a copy is ready, or none if none ever will be.
+pub fn Queue.next_ready_at(self, now: Millis) -> Millis? {
+  proved require @is_not_ahead_of(now)
+  proved require every pending in @items() { pending.heard_at is none }
+  spec first = max(now, first_ready_at(@items()))
+  claim if result is some(time) {
+    not @items().is_empty() and time == first
+  } else {
+    @items().is_empty() or first > Int.max_value()
+  }
+
+  if @ready.first() is not none { now } else { max(now, (try @delayed.first()).rank) }
+}
+
 pub fn Queue.push(edit self, pending: Pending) {
   require not @has(pending.answer)
-  claim @items() == (old self).items() + [pending]
+  proved require @is_not_ahead_of(pending.asked_at)
+  claim @items() == (old self).items() + [pending] and @is_not_ahead_of(pending.asked_at)
 
   ticket: Size = @first_ticket + @slots.size
   @slots.push_back(pending)
   @tickets[pending.answer] = ticket
   @is_pending[Int(pending.answer)] = true
-  if pending.heard_at is not none { @heard.push(ticket, is_earlier) }
+  if pending.heard_at is not none {
+    @heard.push(ticket, is_earlier)
+  } else if pending.delay_ms == 0 {
+    @ready.add(Place { rank: ticket, ticket })
+  } else if pending.asked_at.checked_add(pending.delay_ms) is some(ready_at) {
+    @delayed.add(Place { rank: ready_at, ticket })
+  }
 }
 
 pub fn Queue.mark_heard(edit self, answer: AnswerId, now: Millis) {
-  proved require @items().any(pending => pending.answer == answer)
+  proved require @items().any(pending => pending.answer == answer) and @is_not_ahead_of(now)
+  claim @is_not_ahead_of(now)
   claim @items() == (old self).items().map(pending => {
     if pending.answer == answer { Pending { ..pending, heard_at: now } } else { pending }
   })
@@ -84,21 +141,42 @@ pub fn Queue.mark_heard(edit self, answer: AnswerId, now: Millis) {
   if pending.heard_at is none { @heard.push(ticket, is_earlier) }
 }
 
-pub fn Queue.pop_first(edit self) -> Pending {
-  require not @is_empty()
-  claim result == (old self).items()[0] and @items() == (old self).items().without(0)
+// Removes the first copy that can leave at `now`.
+pub fn Queue.pop(edit self, now: Millis, has_token: Bool) -> Pending {
+  proved require @items().any(pending => pending.can_leave(now, has_token))
+  proved require @is_not_ahead_of(now)
+  spec at = (old self).items().find_where(pending => pending.can_leave(now, has_token)) else 0
+  claim result == (old self).items()[at] and @items() == (old self).items().without(at)
+  claim @is_not_ahead_of(now)
 
-  @remove(0)
+  @end_delays(now)
+  ticket = @first_to_leave(has_token)
+  proof first_leaving(@slots.items(), ticket - @first_ticket, now, has_token)
+  @remove(ticket - @first_ticket)
 }
 
-pub fn Queue.pop_first_heard(edit self) -> Pending {
-  require @has_heard()
-  spec at = (old self).items().find_where(pending => pending.heard_at is not none) else 0
-  claim result == (old self).items()[at] and @items() == (old self).items().without(at)
+// Moves the copies that are ready by `now` from `delayed` to `ready`.
+fn Queue.end_delays(edit self, now: Millis) {
+  proved require @is_not_ahead_of(now)
+  claim @slots.items() == (old @slots).items() and @is_not_ahead_of(now)
+  claim if @delayed.first() is some(place) { place.rank > now }
 
-  ticket = @heard.peek() else panic("no copy was heard")
-  proof first_heard(@slots.items(), ticket - @first_ticket)
-  @remove(ticket - @first_ticket)
+  while @delayed.first() is some(Place { rank, ticket }) and rank <= now {
+    decreases @delayed.count()
+
+    @ready.add(Place { rank: ticket, ticket })
+    @delayed.remove_first()
+    skip_gaps(edit @delayed, @slots, @first_ticket)
+  }
+}
+
+// Returns the ticket of the first copy that can leave.
+fn Queue.first_to_leave(self, has_token: Bool) -> Size {
+  if has_token and @ready.first() is some(place) {
+    min(place.ticket, @heard.peek() else place.ticket)
+  } else {
+    @heard.peek() else panic("no copy can leave")
+  }
 }
 
 fn Queue.remove(edit self, at: Int) -> Pending {
@@ -128,5 +206,17 @@ fn Queue.remove(edit self, at: Int) -> Pending {
     @first_ticket += 1
   }
 
+  skip_gaps(edit @delayed, @slots, @first_ticket)
+  skip_gaps(edit @ready, @slots, @first_ticket)
   pending
+}
+
+// Drops tickets from the front of the lineup, until it comes to one whose copy is still waiting.
+fn skip_gaps(edit places: Lineup, slots: Deque<Pending?>, first_ticket: Size) {
+  while places.first() is some(place)
+      and slots.get(place.ticket - first_ticket) is not some(some(_)) {
+    decreases places.count()
+
+    places.remove_first()
+  }
 }

@@ -50,6 +50,54 @@ spec fn lists_heard_copies(slots: [Pending?], first_ticket: Int, heard: [Size]) 
     }
 }
 
+// The copy that has the ticket, unless it has left.
+spec fn copy_for(slots: [Pending?], first_ticket: Int, ticket: Int) -> Pending? {
+  if 0 <= ticket - first_ticket < slots.size { slots[ticket - first_ticket] } else { none }
+}
+
+// Each copy that could yet be sent is in one of the lineups, with the right rank.
+spec fn lists_other_copies(
+  slots: [Pending?],
+  first_ticket: Int,
+  delayed: Lineup,
+  ready: Lineup,
+) -> Bool {
+  (every place: Place {
+    if ready.has(place) {
+      place.ticket < first_ticket + slots.size and place.rank == place.ticket
+    }
+  })
+    and (every place: Place {
+      if delayed.has(place) {
+        place.ticket < first_ticket + slots.size
+          and if copy_for(slots, first_ticket, place.ticket) is some(pending) {
+            place.rank == pending.ready_at()
+          }
+      }
+    })
+    and every at, slot in slots {
+      if slot is some(pending)
+          and pending.heard_at is none
+          and pending.ready_at() <= Int.max_value() {
+        any place: Place {
+          place.ticket == first_ticket + at and (delayed.has(place) or ready.has(place))
+        }
+      }
+    }
+}
+
+spec fn starts_with_copy(places: Lineup, slots: [Pending?], first_ticket: Int) -> Bool {
+  if places.first() is some(place) { copy_for(slots, first_ticket, place.ticket) is not none }
+}
+
+spec fn are_ready(places: Lineup, slots: [Pending?], first_ticket: Int, now: Int) -> Bool {
+  every place: Place {
+    if places.has(place) and copy_for(slots, first_ticket, place.ticket) is some(pending) {
+      pending.ready_at() <= now
+    }
+  }
+}
+
 spec fn is_heard(slot: Pending?) -> Bool { slot is some(pending) and pending.heard_at is not none }
 
 proof fn skipping_gap(slots: [Pending?]) {
@@ -65,10 +113,13 @@ proof fn removing(slots: [Pending?], at: Int) {
   claim copies_in(slots.with_item_at(at, none)) == copies_in(slots).without(ahead)
 }
 
-proof fn first_heard(slots: [Pending?], at: Int) {
-  require 0 <= at < slots.size, is_heard(slots[at])
-  require every earlier in 0..at { not is_heard(slots[earlier]) }
-  claim copies_in(slots).find_where(pending => pending.heard_at is not none)
+proof fn first_leaving(slots: [Pending?], at: Int, now: Int, has_token: Bool) {
+  require 0 <= at < slots.size, slots[at] is some(first) and first.can_leave(now, has_token)
+  require every earlier in 0..at {
+    if slots[earlier] is some(pending) { not pending.can_leave(now, has_token) }
+  }
+
+  claim copies_in(slots).find_where(pending => pending.can_leave(now, has_token))
     == copies_in(slots[..at]).size
 }
 

@@ -106,7 +106,7 @@ fn Scheduler.queue_all(
 
     if @outboxes[interface].has(answer) { continue }
     heard_at = @recent_hearing(interface, answer, now, set, seen)
-    @outboxes[interface].add(answer, now, heard_at)
+    @outboxes[interface].add(answer, now, 0, heard_at)
   }
 
   @add_turn(interface, was_due)
