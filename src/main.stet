@@ -23,6 +23,7 @@ data Options {
   capacity: Positive = 5,     // the most tokens that an interface's bucket holds
   refill_ms: Positive = 200,  // how long a bucket takes to earn a token
   window_ms: Millis = 1000,   // how long an answer that's heard suppresses ours
+  delay_ms: Millis = 0,       // how long we wait before replying
   command: Command,
 }
 
@@ -44,6 +45,7 @@ fn run(options: Options) {
   settings = Settings {
     rate: Rate { capacity: options.capacity, refill_ms: options.refill_ms },
     window_ms: options.window_ms,
+    delay_ms: options.delay_ms,
   }
 
   (services_file, log_file) = match options.command {

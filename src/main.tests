@@ -211,6 +211,67 @@ test "a wider window reaches further back from the query" with scenarios {
   )
 }
 
+test "a copy is canceled during its delay, even in the millisecond in which it's ready"
+    with scenarios {
+  expect_replay(
+    ours: "s=1 s=2 s=3 s=4",
+    options: "--delay-ms 120 --window-ms 0",
+    log: """
+      0 eth0 query s
+      80 eth0 answer s=4
+      90 wlan0 answer s=1
+      120 eth0 answer s=2
+      121 eth0 answer s=3
+      """,
+    report: """
+      80 eth0 canceled s=4 asked 0 heard 80
+      120 eth0 sent s=1 asked 0
+      120 eth0 canceled s=2 asked 0 heard 120
+      120 eth0 sent s=3 asked 0
+      """,
+    totals: "2 sent, 2 canceled",
+  )
+}
+
+test "later queries join a copy that isn't ready, and don't move its times" with scenarios {
+  expect_replay(
+    ours: "a=1 b=1",
+    options: "--delay-ms 100 --window-ms 200",
+    log: """
+      0 eth0 query a
+      0 eth0 answer b=1
+      60 eth0 query a
+      100 eth0 query a
+      101 eth0 query a
+      200 eth0 query b
+      201 eth0 query b
+      210 eth0 query a
+      220 eth0 answer a=1
+      430 eth0 query a
+      """,
+    report: """
+      100 eth0 sent a=1 asked 0
+      200 eth0 canceled b=1 asked 200 heard 0
+      201 eth0 sent a=1 asked 101
+      220 eth0 canceled a=1 asked 210 heard 220
+      301 eth0 sent b=1 asked 201
+      530 eth0 sent a=1 asked 430
+      """,
+    totals: "4 sent, 2 canceled",
+  )
+}
+
+test "a copy that wouldn't be ready by the latest time gets the replay refused" with scenarios {
+  command = each("replay", "compare")
+  with_tool(() => {
+    input = "9223372036854775800 eth0 query scan\n"
+    expect run_command("{command} ours - --delay-ms 8", input: input) == CommandResult {
+      exit_code: 1,
+      stderr: "suppressor: an answer would have to wait past the latest time, 2^63 - 1\n",
+    }
+  })
+}
+
 test "compare checks that the designs agree, and has a row for each" with scenarios {
   with_tool(() => {
     result = run_command("compare ours office --capacity 1")
@@ -289,8 +350,8 @@ test "a missing file exits with 2" with scenarios {
 }
 
 test "a setting that's out of range exits with 2" with scenarios {
-  option = each("--capacity", "--refill-ms", "--window-ms")
-  value = if option == "--window-ms" { -1 } else { 0 }
+  option = each("--capacity", "--refill-ms", "--window-ms", "--delay-ms")
+  value = if option is "--window-ms" | "--delay-ms" { -1 } else { 0 }
   with_tool(() => {
     result = run_command("replay ours office {option}={value}")
     expect result.exit_code == 2 and result.stdout == "" and result.stderr.contains(option)
@@ -311,8 +372,8 @@ fn replayed(log: [Line], rules: Rules, set: Str) -> List<Row> {
     "{line.time} {line.interface} {if line.is_query { "query" } else { "answer" }} {line.subject}"
   })
 
-  options =
-    "--capacity {rules.capacity} --refill-ms {rules.refill_ms} --window-ms {rules.window_ms}"
+  options = "--capacity {rules.capacity} --refill-ms {rules.refill_ms}"
+    + " --window-ms {rules.window_ms} --delay-ms {rules.delay_ms}"
   result = run_command("replay model - --set {set} {options}", input: input.join("\n"))
   expect result.exit_code == 0
 
@@ -343,6 +404,7 @@ fn parse_row(text: Str) -> Row {
 fn number(word: Str) -> Int { word.to_int() else panic("not a number: {word}") }
 
 type Small = Int where 1 <= it <= 30
+type Delay = Int where 0 <= it <= 40
 
 test "both designs match a model" (
   size: u8,
@@ -350,9 +412,10 @@ test "both designs match a model" (
   capacity: Small,
   refill_ms: Small,
   window_ms: u8,
+  delay_ms: Delay,
 ) with scenarios {
   log = model.random_log(2 * Int(size), seed)
-  rules = Rules { capacity, refill_ms, window_ms }
+  rules = Rules { capacity, refill_ms, window_ms, delay_ms }
   expected = model.modeled(log, rules)
   with_tool(() => {
     expect replayed(log, rules, "hash") == expected
@@ -366,15 +429,17 @@ test "there's no flood, no echo, no needless silence and no answer unasked" (
   capacity: Small,
   refill_ms: Small,
   window_ms: u8,
+  delay_ms: Delay,
 ) with scenarios {
   log = model.random_log(size, seed)
-  rules = Rules { capacity, refill_ms, window_ms }
+  rules = Rules { capacity, refill_ms, window_ms, delay_ms }
   with_tool(() => {
     rows = replayed(log, rules, "hash")
     for row in rows {
       expect row.heard
         == model.last_heard_in_window(log, row.interface, row.answer, row.time, rules)
       expect log.any(line => line.time == row.asked and line.asks_for(row.interface, row.answer))
+      expect row.heard is not none or row.time >= row.asked + delay_ms
 
       // No copy goes on waiting once it could be canceled.
       for earlier in row.asked..row.time {
@@ -393,11 +458,11 @@ test "there's no flood, no echo, no needless silence and no answer unasked" (
       }
     }
 
-    // A query waits for at most one token for each of our answers.
+    // A query waits for its delay, and then for at most one token for each of our answers.
     for line in log {
       for answer in our_answers.filter(ours => line.asks_for(line.interface, ours)) {
         expect rows.any(row => {
-          line.time <= row.time <= line.time + our_answers.size * refill_ms
+          line.time <= row.time <= line.time + delay_ms + our_answers.size * refill_ms
             and row.interface == line.interface
             and row.answer == answer
         })

@@ -2,7 +2,7 @@
 import random
 
 pub data Line { time: Int, interface: Text, is_query: Bool, subject: Text }
-pub data Rules { capacity: Int, refill_ms: Int, window_ms: Int }
+pub data Rules { capacity: Int, refill_ms: Int, window_ms: Int, delay_ms: Int }
 
 // `heard` is none for an answer that was sent.
 pub data Row { time: Int, interface: Text, answer: Text, asked: Int, heard: Int? }
@@ -75,7 +75,8 @@ pub fn modeled(log: [Line], rules: Rules) -> List<Row> {
     for edit link in links {
       for (answer, asked) in replace(edit link.waiting, []) {
         heard = last_heard_in_window(log, link.name, answer, now, rules)
-        if heard is none and link.level < rules.refill_ms {
+        is_ready = now >= asked + rules.delay_ms
+        if heard is none and (not is_ready or link.level < rules.refill_ms) {
           link.waiting.push((answer, asked))
         } else {
           if heard is none { link.level -= rules.refill_ms }

@@ -16,6 +16,7 @@ pub spec data Given {
   answers: List<List<u8>>,
   rate: Rate,
   window_ms: Millis,
+  delay_ms: Millis,
 }
 
 // `full_at` is when the bucket will be full again, and `clock` is the time at which a copy was
@@ -49,7 +50,7 @@ pub spec fn Plan.after_query(self, ours: [AnswerId], now: Millis, given: Given, 
   @after_query(ours[..ours.size - 1], now, given, seen).with_copy(Pending {
     answer,
     asked_at: now,
-    delay_ms: 0,
+    delay_ms: given.delay_ms,
     heard_at: given.recent_hearing(answer, now, seen),
   })
 }

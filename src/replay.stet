@@ -11,7 +11,7 @@ import ./services { AnswerId, Services }
 import ./sorted_list { SortedList }
 import ./suppression { Heard, SuppressionSet, is_recent, is_up_to_date }
 
-pub data Settings { rate: Rate, window_ms: Millis }
+pub data Settings { rate: Rate, window_ms: Millis, delay_ms: Millis }
 
 // In order of time, and then of interface.
 pub type Schedule = List<(InterfaceId, Decision)>
@@ -26,6 +26,7 @@ pub spec fn given(log: Log, offered: Services, settings: Settings, interface: In
     answers: offered.answers,
     rate: settings.rate,
     window_ms: settings.window_ms,
+    delay_ms: settings.delay_ms,
   }
 }
 
@@ -43,7 +44,7 @@ pub spec fn follows_plans(
     }
 }
 
-// Some interface is left with a copy that no token would come in time for.
+// Some interface is left with a copy that could only be sent after the latest time.
 pub spec fn runs_out_of_time(log: Log, offered: Services, settings: Settings) -> Bool {
   any interface in 0..log.interfaces.size {
     given(log, offered, settings, interface).plan().is_stuck(settings.rate)
@@ -220,7 +221,7 @@ fn run_with(
     }
   }
 
-  // A copy that no token is left for could still be canceled, right up to the end of the log.
+  // A copy that can never be sent could still be canceled, right up to the end of the log.
   scheduler.take_turns(through: Int.max_value())
   if scheduler.outboxes.any(outbox => not outbox.is_empty()) { fail OutOfTime {} }
   take scheduler.schedule

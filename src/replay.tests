@@ -14,7 +14,7 @@ fn replayed(input: Str, settings: Settings) -> List<Text> {
   lines
 }
 
-const slow = Settings { rate: Rate { capacity: 1, refill_ms: 100 }, window_ms: 50 }
+const slow = Settings { rate: Rate { capacity: 1, refill_ms: 100 }, window_ms: 50, delay_ms: 0 }
 
 test "an empty log, or one with nothing for us, sends nothing" {
   expect replayed(each("", "0 e query fax\n1 e answer print=a"), slow).is_empty()
@@ -94,4 +94,13 @@ test "copies that no token is left for get the replay refused, unless each is ca
     "500 e canceled scan=a asked 2 heard 500",
     "900 e canceled print=b asked 1 heard 900",
   ]
+}
+
+test "a copy may become ready at the latest time, but not after it unless it's canceled" {
+  end = Int.max_value()
+  waits = Settings { ..slow, delay_ms: end - 5 }
+  expect replayed("5 e query scan", waits) == ["{end} e sent scan=a asked 5"]
+  expect replayed("6 e query scan", waits) fails OutOfTime {}
+  expect replayed("6 e query scan\n{end} e answer scan=a", waits)
+    == ["{end} e canceled scan=a asked 6 heard {end}"]
 }

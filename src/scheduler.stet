@@ -34,8 +34,8 @@ spec fn Scheduler.keeps_buckets(self) -> Bool {
   }
 }
 
-// There's a turn for each outbox at the time that it's due. A cancellation can move that time, and
-// the old turn is then left in the heap until it comes up.
+// There's a turn for each outbox at the time that it's due. A hearing or a query can move that
+// time, and the old turn is then left in the heap until it comes up.
 spec fn has_each_turn(turns: [Turn], outboxes: [Outbox]) -> Bool {
   (every turn in turns { turn.interface < outboxes.size }) and every interface, outbox in outboxes {
     if outbox.has_turn() {
@@ -106,7 +106,7 @@ fn Scheduler.queue_all(
 
     if @outboxes[interface].has(answer) { continue }
     heard_at = @recent_hearing(interface, answer, now, set, seen)
-    @outboxes[interface].add(answer, now, 0, heard_at)
+    @outboxes[interface].add(answer, now, @settings.delay_ms, heard_at)
   }
 
   @add_turn(interface, was_due)
