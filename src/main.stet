@@ -23,7 +23,7 @@ data Options {
   capacity: Positive = 5,     // the most tokens that an interface's bucket holds
   refill_ms: Positive = 200,  // how long a bucket takes to earn a token
   window_ms: Millis = 1000,   // how long an answer that's heard suppresses ours
-  delay_ms: Millis = 0,       // how long we wait before replying
+  delay_ms: Millis = 0,       // how long an answer waits, unless it has a delay of its own
   command: Command,
 }
 

@@ -47,9 +47,9 @@ test "by default the window is 1000 ms, and the set is the hash table" with scen
   })
 }
 
-// Replays the log with each design. `ours` has our answers, with spaces between them.
+// Replays the log with each design. `ours` has our answers, with commas between them.
 fn expect_replay(ours: Str, options: Str, log: Str, report: Str, totals: Str) {
-  scenarios.run(main, autostart: false, files: [("ours", ours.replace(" ", "\n").bytes)], () => {
+  scenarios.run(main, autostart: false, files: [("ours", ours.replace(", ", "\n").bytes)], () => {
     for set in ["hash", "sorted"] {
       expect run_command("replay ours - --set {set} {options}", input: log)
         == CommandResult { stdout: "{report}\n", stderr: "{totals}\n" }
@@ -59,7 +59,7 @@ fn expect_replay(ours: Str, options: Str, log: Str, report: Str, totals: Str) {
 
 test "a copy at the back of a long queue is canceled when its answer is heard" with scenarios {
   expect_replay(
-    ours: "s=1 s=2 s=3 s=4 s=5 s=6 s=7 s=8 s=9 s=10 s=11 s=12",
+    ours: "s=1, s=2, s=3, s=4, s=5, s=6, s=7, s=8, s=9, s=10, s=11, s=12",
     options: "",
     log: """
       0 eth0 query s
@@ -86,7 +86,7 @@ test "a copy at the back of a long queue is canceled when its answer is heard" w
 test "a copy that was heard before its query is canceled at the query, with no token"
     with scenarios {
   expect_replay(
-    ours: "a=1 b=1 c=1",
+    ours: "a=1, b=1, c=1",
     options: "--capacity 1 --refill-ms 500 --window-ms 100",
     log: """
       0 eth0 query a
@@ -106,7 +106,7 @@ test "a copy that was heard before its query is canceled at the query, with no t
 
 test "a query after a cancellation makes a new copy, at the back of the queue" with scenarios {
   expect_replay(
-    ours: "a=1 b=1 c=1",
+    ours: "a=1, b=1, c=1",
     options: "--capacity 1 --refill-ms 500 --window-ms 100",
     log: """
       0 eth0 query a
@@ -131,7 +131,7 @@ test "a query after a cancellation makes a new copy, at the back of the queue" w
 test "sent and canceled copies are listed together, in the order that they were queued"
     with scenarios {
   expect_replay(
-    ours: "s=1 s=2 s=3 s=4 s=5 s=6",
+    ours: "s=1, s=2, s=3, s=4, s=5, s=6",
     options: "--capacity 1 --refill-ms 100",
     log: """
       0 eth0 query s
@@ -154,7 +154,7 @@ test "sent and canceled copies are listed together, in the order that they were 
 test "a query joins a copy that's canceled in its millisecond, and interfaces keep their order"
     with scenarios {
   expect_replay(
-    ours: "a=1 b=1 c=1",
+    ours: "a=1, b=1, c=1",
     options: "--capacity 1 --refill-ms 100 --window-ms 0",
     log: """
       0 wlan0 query a
@@ -182,7 +182,7 @@ test "a query joins a copy that's canceled in its millisecond, and interfaces ke
 
 test "a copy that's canceled at the latest time doesn't get the replay refused" with scenarios {
   expect_replay(
-    ours: "s=1 s=2",
+    ours: "s=1, s=2",
     options: "--capacity 1",
     log: """
       9223372036854775800 eth0 query s
@@ -214,7 +214,7 @@ test "a wider window reaches further back from the query" with scenarios {
 test "a copy is canceled during its delay, even in the millisecond in which it's ready"
     with scenarios {
   expect_replay(
-    ours: "s=1 s=2 s=3 s=4",
+    ours: "s=1, s=2, s=3, s=4",
     options: "--delay-ms 120 --window-ms 0",
     log: """
       0 eth0 query s
@@ -235,7 +235,7 @@ test "a copy is canceled during its delay, even in the millisecond in which it's
 
 test "later queries join a copy that isn't ready, and don't move its times" with scenarios {
   expect_replay(
-    ours: "a=1 b=1",
+    ours: "a=1, b=1",
     options: "--delay-ms 100 --window-ms 200",
     log: """
       0 eth0 query a
@@ -259,6 +259,74 @@ test "later queries join a copy that isn't ready, and don't move its times" with
       """,
     totals: "4 sent, 2 canceled",
   )
+}
+
+test "an answer's own delay is used, even if it's 0" with scenarios {
+  expect_replay(
+    ours: "s=1, s=2 delay 0, s=3 delay 50, s=4 delay 300, s=3 delay 50",
+    options: "--delay-ms 100",
+    log: "10 eth0 query s",
+    report: """
+      10 eth0 sent s=2 asked 10
+      60 eth0 sent s=3 asked 10
+      110 eth0 sent s=1 asked 10
+      310 eth0 sent s=4 asked 10
+      """,
+    totals: "4 sent, 0 canceled",
+  )
+}
+
+test "a token goes to the ready copy that was queued first, whichever was ready first"
+    with scenarios {
+  expect_replay(
+    ours: "a=1 delay 350, b=1 delay 80, c=1, d=1, e=1",
+    options: "--capacity 1 --refill-ms 100",
+    log: """
+      0 eth0 query a
+      0 eth0 query b
+      0 eth0 query c
+      0 eth0 query d
+      290 eth0 query e
+      """,
+    report: """
+      0 eth0 sent c=1 asked 0
+      100 eth0 sent b=1 asked 0
+      200 eth0 sent d=1 asked 0
+      300 eth0 sent e=1 asked 290
+      400 eth0 sent a=1 asked 0
+      """,
+    totals: "5 sent, 0 canceled",
+  )
+}
+
+test "a copy that will never be ready holds up no other, and can be canceled" with scenarios {
+  expect_replay(
+    ours: "s=1 delay 9223372036854775807, s=2, s=3, s=4, s=5",
+    options: "--delay-ms 1000 --capacity 2 --refill-ms 10",
+    log: """
+      5 eth0 query s
+      2000 eth0 answer s=1
+      """,
+    report: """
+      1005 eth0 sent s=2 asked 5
+      1005 eth0 sent s=3 asked 5
+      1015 eth0 sent s=4 asked 5
+      1025 eth0 sent s=5 asked 5
+      2000 eth0 canceled s=1 asked 5 heard 2000
+      """,
+    totals: "4 sent, 1 canceled",
+  )
+}
+
+test "an answer that's listed with and without a delay is a mistake in the input" with scenarios {
+  with_tool(() => {
+    write_file("twice", "a=1\nb=1 delay 20\na=1 delay 0\n")
+    expect run_command("replay twice -", input: "0 eth0 query a\n") == CommandResult {
+      exit_code: 1,
+      stderr: "suppressor: twice: line 3: an answer that's listed twice needs the same delay on"
+        + " both lines, or none on either\n",
+    }
+  })
 }
 
 test "a copy that wouldn't be ready by the latest time gets the replay refused" with scenarios {
@@ -374,7 +442,15 @@ fn replayed(log: [Line], rules: Rules, set: Str) -> List<Row> {
 
   options = "--capacity {rules.capacity} --refill-ms {rules.refill_ms}"
     + " --window-ms {rules.window_ms} --delay-ms {rules.delay_ms}"
-  result = run_command("replay model - --set {set} {options}", input: input.join("\n"))
+  var services = ""
+  for at, answer in our_answers {
+    services.add(
+      if rules.own_delays[at] is some(ms) { "{answer} delay {ms}\n" } else { "{answer}\n" }
+    )
+  }
+
+  write_file("delayed", services)
+  result = run_command("replay delayed - --set {set} {options}", input: input.join("\n"))
   expect result.exit_code == 0
 
   rows = result.stdout.lines().map(parse_row)
@@ -413,9 +489,17 @@ test "both designs match a model" (
   refill_ms: Small,
   window_ms: u8,
   delay_ms: Delay,
+  own: [Delay?; 4],
 ) with scenarios {
   log = model.random_log(2 * Int(size), seed)
-  rules = Rules { capacity, refill_ms, window_ms, delay_ms }
+  rules = Rules {
+    capacity,
+    refill_ms,
+    window_ms,
+    delay_ms,
+    own_delays: own.map(delay => delay.map(ms => Int(ms))),
+  }
+
   expected = model.modeled(log, rules)
   with_tool(() => {
     expect replayed(log, rules, "hash") == expected
@@ -430,16 +514,24 @@ test "there's no flood, no echo, no needless silence and no answer unasked" (
   refill_ms: Small,
   window_ms: u8,
   delay_ms: Delay,
+  own: [Delay?; 4],
 ) with scenarios {
   log = model.random_log(size, seed)
-  rules = Rules { capacity, refill_ms, window_ms, delay_ms }
+  rules = Rules {
+    capacity,
+    refill_ms,
+    window_ms,
+    delay_ms,
+    own_delays: own.map(delay => delay.map(ms => Int(ms))),
+  }
+
   with_tool(() => {
     rows = replayed(log, rules, "hash")
     for row in rows {
       expect row.heard
         == model.last_heard_in_window(log, row.interface, row.answer, row.time, rules)
       expect log.any(line => line.time == row.asked and line.asks_for(row.interface, row.answer))
-      expect row.heard is not none or row.time >= row.asked + delay_ms
+      expect row.heard is not none or row.time >= row.asked + rules.delay_of(row.answer)
 
       // No copy goes on waiting once it could be canceled.
       for earlier in row.asked..row.time {
@@ -461,8 +553,9 @@ test "there's no flood, no echo, no needless silence and no answer unasked" (
     // A query waits for its delay, and then for at most one token for each of our answers.
     for line in log {
       for answer in our_answers.filter(ours => line.asks_for(line.interface, ours)) {
+        latest = line.time + rules.delay_of(answer) + our_answers.size * refill_ms
         expect rows.any(row => {
-          line.time <= row.time <= line.time + delay_ms + our_answers.size * refill_ms
+          line.time <= row.time <= latest
             and row.interface == line.interface
             and row.answer == answer
         })

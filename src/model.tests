@@ -2,7 +2,15 @@
 import random
 
 pub data Line { time: Int, interface: Text, is_query: Bool, subject: Text }
-pub data Rules { capacity: Int, refill_ms: Int, window_ms: Int, delay_ms: Int }
+
+// `own_delays` has one for each of `our_answers`.
+pub data Rules {
+  capacity: Int,
+  refill_ms: Int,
+  window_ms: Int,
+  delay_ms: Int,
+  own_delays: List<Int?>,
+}
 
 // `heard` is none for an answer that was sent.
 pub data Row { time: Int, interface: Text, answer: Text, asked: Int, heard: Int? }
@@ -32,6 +40,11 @@ pub fn random_log(size: Int, seed: u32) -> List<Line> {
 
 pub fn Line.asks_for(self, interface: Str, answer: Str) -> Bool {
   @is_query and @interface == interface and answer.starts_with("{@subject}=")
+}
+
+pub fn Rules.delay_of(self, answer: Str) -> Int {
+  at = our_answers.find_where(ours => ours == answer) else panic("not ours: {answer}")
+  @own_delays[at] else @delay_ms
 }
 
 pub fn last_heard_in_window(
@@ -75,7 +88,7 @@ pub fn modeled(log: [Line], rules: Rules) -> List<Row> {
     for edit link in links {
       for (answer, asked) in replace(edit link.waiting, []) {
         heard = last_heard_in_window(log, link.name, answer, now, rules)
-        is_ready = now >= asked + rules.delay_ms
+        is_ready = now >= asked + rules.delay_of(answer)
         if heard is none and (not is_ready or link.level < rules.refill_ms) {
           link.waiting.push((answer, asked))
         } else {

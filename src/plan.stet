@@ -14,6 +14,7 @@ pub spec data Given {
   interface: Int,
   events: List<Event>,
   answers: List<List<u8>>,
+  own_delays: List<Millis?>,
   rate: Rate,
   window_ms: Millis,
   delay_ms: Millis,
@@ -50,9 +51,13 @@ pub spec fn Plan.after_query(self, ours: [AnswerId], now: Millis, given: Given, 
   @after_query(ours[..ours.size - 1], now, given, seen).with_copy(Pending {
     answer,
     asked_at: now,
-    delay_ms: given.delay_ms,
+    delay_ms: given.delay_of(answer),
     heard_at: given.recent_hearing(answer, now, seen),
   })
+}
+
+pub spec fn Given.delay_of(self, answer: AnswerId) -> Millis {
+  if @own_delays.get(Int(answer)) is some(some(own)) { own } else { @delay_ms }
 }
 
 pub spec fn Given.recent_hearing(self, answer: AnswerId, now: Int, seen: Int) -> Millis? {

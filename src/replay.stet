@@ -11,6 +11,7 @@ import ./services { AnswerId, Services }
 import ./sorted_list { SortedList }
 import ./suppression { Heard, SuppressionSet, is_recent, is_up_to_date }
 
+// `delay_ms` is for the answers that have no delay of their own.
 pub data Settings { rate: Rate, window_ms: Millis, delay_ms: Millis }
 
 // In order of time, and then of interface.
@@ -24,6 +25,7 @@ pub spec fn given(log: Log, offered: Services, settings: Settings, interface: In
     interface,
     events: log.events,
     answers: offered.answers,
+    own_delays: offered.delays,
     rate: settings.rate,
     window_ms: settings.window_ms,
     delay_ms: settings.delay_ms,

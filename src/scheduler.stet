@@ -106,7 +106,8 @@ fn Scheduler.queue_all(
 
     if @outboxes[interface].has(answer) { continue }
     heard_at = @recent_hearing(interface, answer, now, set, seen)
-    @outboxes[interface].add(answer, now, @settings.delay_ms, heard_at)
+    delay_ms = @offered.delays[Int(answer)] else @settings.delay_ms
+    @outboxes[interface].add(answer, now, delay_ms, heard_at)
   }
 
   @add_turn(interface, was_due)

@@ -1,13 +1,17 @@
 // The services that we offer, and our answers for each.
-import ./lines
+import ./bucket { Millis }
+import ./lines { Line }
 
 pub type AnswerId = index of Services.answers
 
+// `delays` has each answer's own delay, if it has one.
 pub type Services {
   pub readonly answers: List<List<u8>>,
+  pub readonly delays: List<Millis?>,
   by_service: Map<List<u8>, List<AnswerId>>,
   ids: Map<List<u8>, AnswerId>,
 }
+  claim @delays.size == @answers.size
   claim is_index(@by_service, @answers)
   claim has_each_id(@ids, @answers)
 
@@ -41,17 +45,19 @@ pub fn service_of(answer: [u8]) -> [u8]? {
 
 // Reads a services file, which has one answer on each line.
 pub fn Services.parse(input: [u8]) -> Services {
-  var services = Services { answers: [], by_service: Map(), ids: Map() }
+  var services = Services { answers: [], delays: [], by_service: Map(), ids: Map() }
   for line in lines.of(input) {
     invariant is_index(services.by_service, services.answers)
     invariant has_each_id(services.ids, services.answers)
 
     line.refuse_hidden_bytes()
-    answer = line.text
-    if answer.words().count() > 1 { fail line.bad(:bad_answer) }
+    (answer, delay_ms) = parse_line(line)
     service = service_of(answer) else fail line.bad(:bad_answer)
-    if not services.ids.has(answer) {
+    if services.ids.get(answer) is some(listed) {
+      if services.delays[Int(listed)] != delay_ms { fail line.bad(:other_delay) }
+    } else {
       services.answers.push(answer)
+      services.delays.push(delay_ms)
       id = AnswerId.at(services.answers, services.answers.size - 1)
       services.by_service.get_or_insert(service, []).push(id)
       services.ids[answer] = id
@@ -59,6 +65,20 @@ pub fn Services.parse(input: [u8]) -> Services {
   }
 
   services
+}
+
+// Returns the line's first word, and the delay that follows it, if any does.
+fn parse_line(line: Line) -> ([u8], Millis?) {
+  var words = line.text.words()
+  answer = words.next() else panic("a blank line wasn't skipped")
+  keyword = words.next() else return (answer, none)
+
+  // A CR would pass for a space, and join what an editor may show as two lines.
+  if keyword != "delay" or line.text.has('\r') { fail line.bad(:bad_answer) }
+  digits = words.next() else fail line.bad(:bad_delay)
+  delay_ms = digits.parse_digits(10) else fail line.bad(:bad_delay)
+  if words.next() is not none { fail line.bad(:bad_delay) }
+  (answer, delay_ms)
 }
 
 // Returns our answers to a query, in the file's order. It's empty for a service that we don't

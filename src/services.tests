@@ -29,3 +29,27 @@ test "a line that isn't one answer is refused" {
   line = each("print", "print=", "=a", "print=a b", "print = a")
   expect answers("# ours\n\n{line}", "print") fails BadLine { number: 3, problem: :bad_answer }
 }
+
+test "an answer may have a delay, which isn't part of it" {
+  file = "a=1 delay 0\na=2\na=3\tdelay  007 \r\na=4 delay {Int.max_value()}\na=3 delay 7"
+  expect answers(file, "a") == ["a=1", "a=2", "a=3", "a=4"]
+  expect Services.parse(file).delays == [0, none, 7, Int.max_value()]
+}
+
+test "a delay that isn't written like a time is refused" {
+  rest = each("", "-1", "+1", "1.5", "5ms", "9223372036854775808", "5 6", "5 delay 5", "5 # slow")
+  expect answers("a=1\na=2 delay {rest}", "a") fails BadLine { number: 2, problem: :bad_delay }
+}
+
+test "nothing else may follow an answer, and a delay needs one on its own line" {
+  line = each("a=1 Delay 5", "a=1 5", "a=1 delay=5", "a delay 5", "delay 5", "a=1\rdelay 5")
+  expect answers(line, "a") fails BadLine { number: 1, problem: :bad_answer }
+}
+
+test "an answer that's listed twice has to have the same delay, or none" {
+  (first, second) = each(("", " delay 0"), (" delay 0", ""), (" delay 1", " delay 2"))
+  expect answers("a=1{first}\nb=1\na=1{second}", "a") fails BadLine {
+    number: 3,
+    problem: :other_delay,
+  }
+}
