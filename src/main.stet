@@ -1,4 +1,5 @@
 // suppressor replay SERVICES LOG
+// suppressor summary SERVICES LOG
 // suppressor compare SERVICES LOG
 //
 // Reads the arguments and the two files, and prints what the other modules work out.
@@ -12,6 +13,7 @@ import ./outbox { OutOfTime }
 import ./replay { Design, Settings }
 import ./report
 import ./services { Services }
+import ./summary
 
 // Every hash table gets a key that was drawn at random in this run.
 claim before hash_table.HashTable.new(_, key) {
@@ -28,8 +30,9 @@ data Options {
 }
 
 type Command =
-  | replay(services: cli.File, log: cli.FileOrDash, Replay)  // list what's sent or canceled
-  | compare(services: cli.File, log: cli.FileOrDash)         // time both suppression sets
+  | replay(services: cli.File, log: cli.FileOrDash, Replay)   // list what's sent or canceled
+  | summary(services: cli.File, log: cli.FileOrDash, Replay)  // sum that up for each interface
+  | compare(services: cli.File, log: cli.FileOrDash)          // time both suppression sets
 
 data Replay {
   set: Design = :hash,  // the suppression set's design
@@ -49,7 +52,8 @@ fn run(options: Options) {
   }
 
   (services_file, log_file) = match options.command {
-    :replay(services, log, _) | :compare(services, log) => (services, log)
+    :replay(services, log, _) | :summary(services, log, _) | :compare(services, log) =>
+      (services, log)
   }
 
   services_bytes = read_all(services_file.path())
@@ -74,7 +78,7 @@ fn read_all(path: Path?) -> List<u8> {
 
 fn print_result(command: Command, log: Log, offered: Services, settings: Settings) {
   claim before replay.run(_, _, _, design, _) {
-    if command is :replay(_, _, chosen) { design == chosen.set }
+    if command is :replay(_, _, chosen) | :summary(_, _, chosen) { design == chosen.set }
   }
 
   claim before compare.run(_, _, given, _) { given == settings }
@@ -84,6 +88,12 @@ fn print_result(command: Command, log: Log, offered: Services, settings: Setting
     :replay(_, _, chosen) => {
       schedule = replay.run(log, offered, settings, chosen.set, key)
       io.with_stdout(write => report.each_line(schedule, log, offered, write))
+      io.print_error(report.totals(schedule))
+    }
+    :summary(_, _, chosen) => {
+      schedule = replay.run(log, offered, settings, chosen.set, key)
+      tallies = summary.tallies(schedule, log, offered, settings.window_ms)
+      io.with_stdout(write => report.each_tally(tallies, log, write))
       io.print_error(report.totals(schedule))
     }
     :compare(_, _) => io.write_stdout(compare.run(log, offered, settings, key))

@@ -330,13 +330,51 @@ test "an answer that's listed with and without a delay is a mistake in the input
 }
 
 test "a copy that wouldn't be ready by the latest time gets the replay refused" with scenarios {
-  command = each("replay", "compare")
+  command = each("replay", "summary", "compare")
   with_tool(() => {
     input = "9223372036854775800 eth0 query scan\n"
     expect run_command("{command} ours - --delay-ms 8", input: input) == CommandResult {
       exit_code: 1,
       stderr: "suppressor: an answer would have to wait past the latest time, 2^63 - 1\n",
     }
+  })
+}
+
+test "summary has a line for each interface, in the order that the log names them" with scenarios {
+  set = each("", " --set hash", " --set sorted")
+  input = """
+    0 wlan0 answer x=1
+    0 eth1 query a
+    0 eth1 query b
+    0 eth1 query c
+    10 eth1 answer c=1
+    20 eth1 answer c=1
+    30 eth0 query a
+    30 eth0 query c
+    60 eth0 answer a=1
+    100 eth1 answer b=1
+    151 eth1 answer a=1
+    """
+  with_tool(() => {
+    write_file("mixed", "a=1\nb=1 delay 0\nc=1 delay 5\n")
+    expect run_command("summary mixed - --delay-ms 50 --window-ms 100{set}", input: input)
+      == CommandResult {
+        stdout: """
+          wlan0 sent 0 canceled 0 repeated 0 longest-wait 0
+          eth1 sent 3 canceled 0 repeated 2 longest-wait 50
+          eth0 sent 1 canceled 1 repeated 0 longest-wait 5
+
+          """,
+        stderr: "4 sent, 1 canceled\n",
+      }
+  })
+}
+
+test "summary refuses the files that replay does, in the same words" with scenarios {
+  files = each("office office", "ours ours", "ours x", "x office")
+  with_tool(() => {
+    refusal = run_command("replay {files}")
+    expect refusal.exit_code != 0 and run_command("summary {files}") == refusal
   })
 }
 
@@ -427,15 +465,16 @@ test "a setting that's out of range exits with 2" with scenarios {
 }
 
 test "a reader that goes away ends the tool with 141" with scenarios {
+  command = each("replay", "summary")
   with_tool(() => {
-    process = start_command("replay ours office")
+    process = start_command("{command} ours office")
     process.close_output()
     expect process.wait_for_exit(1m) == 141
   })
 }
 
-// Runs the real command on a generated log, and reads its output back.
-fn replayed(log: [Line], rules: Rules, set: Str) -> List<Row> {
+// Runs the real command on a generated log.
+fn run_on(command: Str, log: [Line], rules: Rules) -> CommandResult {
   input = log.map(line => {
     "{line.time} {line.interface} {if line.is_query { "query" } else { "answer" }} {line.subject}"
   })
@@ -450,7 +489,12 @@ fn replayed(log: [Line], rules: Rules, set: Str) -> List<Row> {
   }
 
   write_file("delayed", services)
-  result = run_command("replay delayed - --set {set} {options}", input: input.join("\n"))
+  run_command("{command} delayed - {options}", input: input.join("\n"))
+}
+
+// Reads a replay's output back.
+fn replayed(log: [Line], rules: Rules, set: Str) -> List<Row> {
+  result = run_on("replay --set {set}", log, rules)
   expect result.exit_code == 0
 
   rows = result.stdout.lines().map(parse_row)
@@ -504,6 +548,31 @@ test "both designs match a model" (
   with_tool(() => {
     expect replayed(log, rules, "hash") == expected
     expect replayed(log, rules, "sorted") == expected
+  })
+}
+
+test "summary describes the schedule that replay lists" (
+  size: u8,
+  seed: u32,
+  capacity: Small,
+  refill_ms: Small,
+  window_ms: u8,
+  delay_ms: Delay,
+  own: [Delay?; 4],
+) with scenarios {
+  log = model.random_log(size, seed)
+  rules = Rules {
+    capacity,
+    refill_ms,
+    window_ms,
+    delay_ms,
+    own_delays: own.map(delay => delay.map(ms => Int(ms))),
+  }
+
+  with_tool(() => {
+    listing = run_on("replay", log, rules)
+    stdout = model.summary_of(listing.stdout.lines().map(parse_row), log, rules)
+    expect run_on("summary", log, rules) == CommandResult { stdout, stderr: listing.stderr }
   })
 }
 

@@ -105,3 +105,23 @@ pub fn modeled(log: [Line], rules: Rules) -> List<Row> {
 
   rows
 }
+
+// What `summary` prints for a replay that listed these rows.
+pub fn summary_of(rows: [Row], log: [Line], rules: Rules) -> Text {
+  var names = List<Text>(), text = ""
+  for line in log { names.push_unique(line.interface) }
+  for name in names {
+    sends = rows.filter(row => row.interface == name and row.heard is none)
+    canceled = rows.count(row => row.interface == name and row.heard is not none)
+    repeated = sends.count(row => {
+      last_heard_in_window(log, name, row.answer, row.time + rules.window_ms, rules) is some(time)
+        and time > row.time
+    })
+
+    longest = sends.map(row => row.time - row.asked).max() else 0
+    text.add("{name} sent {sends.size} canceled {canceled}")
+    text.add(" repeated {repeated} longest-wait {longest}\n")
+  }
+
+  text
+}

@@ -1,7 +1,8 @@
-// Writes a schedule as text, a line for each decision.
+// Writes a schedule as text, a line for each decision or a summary for each interface.
 import ./log { Log }
 import ./replay { Schedule }
 import ./services { Services }
+import ./summary { Tally }
 
 // Passes each line to `write`, with its newline.
 pub fn each_line<E>(schedule: Schedule, log: Log, offered: Services, write: fn([u8]) fails E) {
@@ -26,6 +27,16 @@ pub fn each_line<E>(schedule: Schedule, log: Log, offered: Services, write: fn([
 
     line.push('\n')
     write(line)
+  }
+}
+
+// Passes each interface's line to `write`, with its newline.
+pub fn each_tally<E>(tallies: [Tally], log: Log, write: fn([u8]) fails E) {
+  for interface, Tally { sent, canceled, repeated, longest_wait } in tallies {
+    write(concat([
+      log.interfaces[interface],
+      " sent {sent} canceled {canceled} repeated {repeated} longest-wait {longest_wait}\n",
+    ]))
   }
 }
 

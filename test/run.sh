@@ -32,8 +32,10 @@ expect_text err 'line 1: expected TIME'
 expect_exit 2 "$PROGRAM" replay ours missing
 expect_text err 'no such file or folder'
 
-expect_exit 3 sh -c '"$PROGRAM" replay ours log > /dev/full'
-expect_text err 'the output is incomplete'
+for command in replay summary; do
+  expect_exit 3 sh -c '"$PROGRAM" "$1" ours log > /dev/full' sh $command
+  expect_text err 'the output is incomplete'
+done
 
 expect_exit 0 "$PROGRAM" --help
 expect_text out usage
