@@ -551,6 +551,23 @@ test "both designs match a model" (
   })
 }
 
+// Each of the other decisions leaves an old turn behind, so the turns are renewed many times.
+test "a copy with a long delay keeps its turn while many others come and go" with scenarios {
+  log = model.random_log(1000, each(1, 2, 3))
+  rules = Rules {
+    capacity: 2,
+    refill_ms: 3,
+    window_ms: 0,
+    delay_ms: 1,
+    own_delays: [none, 900, 0, 7],
+  }
+
+  quiet = log.filter(line => line.subject != "scan=a")
+  with_tool(() => {
+    expect replayed(quiet, rules, "hash") == model.modeled(quiet, rules)
+  })
+}
+
 test "summary describes the schedule that replay lists" (
   size: u8,
   seed: u32,

@@ -1,6 +1,8 @@
 // Takes the turns of all the interfaces in order of time, and adds each decision to the schedule.
 part of replay
 
+const max_spare_turns = 8
+
 data Turn { time: Millis, interface: InterfaceId }
 
 fn is_before(a: Turn, b: Turn) -> Bool { (a.time, a.interface) < (b.time, b.interface) }
@@ -35,7 +37,7 @@ spec fn Scheduler.keeps_buckets(self) -> Bool {
 }
 
 // There's a turn for each outbox at the time that it's due. A hearing or a query can move that
-// time, and the old turn is then left in the heap until it comes up.
+// time, and the old turn is then left in the heap for a while.
 spec fn has_each_turn(turns: [Turn], outboxes: [Outbox]) -> Bool {
   (every turn in turns { turn.interface < outboxes.size }) and every interface, outbox in outboxes {
     if outbox.has_turn() {
@@ -201,6 +203,21 @@ fn Scheduler.take_turns(edit self, through: Int) {
     }
 
     if @outboxes[turn.interface].next_turn() == turn.time { @take_turn(turn) } else { @drop_turn() }
+  }
+
+  if @turns.size > 2 * @outboxes.size + max_spare_turns { @renew_turns() }
+}
+
+// Leaves each outbox just the turn that's due. While one copy has a long delay, every other copy on
+// its interface leaves an old turn behind, and the heap would grow with the log.
+fn Scheduler.renew_turns(edit self) {
+  proved require has_each_turn(@turns.items(), @outboxes)
+  claim has_each_turn(@turns.items(), @outboxes) and is_heap(@turns.items(), is_before)
+  claim every turn in @turns.items() { (old @turns).items().has(turn) }
+
+  @turns.clear()
+  for interface, outbox in @outboxes {
+    if outbox.next_turn() is some(time) { @turns.push(Turn { time, interface }, is_before) }
   }
 }
 
