@@ -152,7 +152,7 @@ pub fn Queue.pop(edit self, now: Millis, has_token: Bool) -> Pending {
   @end_delays(now)
   ticket = @first_to_leave(has_token)
   proof first_leaving(@slots.items(), ticket - @first_ticket, now, has_token)
-  @remove(ticket - @first_ticket)
+  @remove(ticket - @first_ticket, proof_only(now))
 }
 
 // Moves the copies that are ready by `now` from `delayed` to `ready`.
@@ -163,6 +163,10 @@ fn Queue.end_delays(edit self, now: Millis) {
 
   while @delayed.first() is some(Place { rank, ticket }) and rank <= now {
     decreases @delayed.count()
+    invariant lists_other_copies(@slots.items(), @first_ticket, @delayed, @ready)
+    invariant starts_with_copy(@delayed, @slots.items(), @first_ticket)
+    invariant starts_with_copy(@ready, @slots.items(), @first_ticket)
+    invariant are_ready(@ready, @slots.items(), @first_ticket, now)
 
     @ready.add(Place { rank: ticket, ticket })
     @delayed.remove_first()
@@ -179,11 +183,13 @@ fn Queue.first_to_leave(self, has_token: Bool) -> Size {
   }
 }
 
-fn Queue.remove(edit self, at: Int) -> Pending {
+fn Queue.remove(edit self, at: Int, now: ProofOnly<Int>) -> Pending {
+  proved require @is_not_ahead_of(now)
   proved require 0 <= at < @slots.size and @slots.items()[at] is not none
   proved require every ticket in @heard.items() { ticket >= @first_ticket + at }
   spec ahead = copies_in((old @slots).items()[..at]).size
   claim (old self).items().get(ahead) == result and @items() == (old self).items().without(ahead)
+  claim @is_not_ahead_of(now)
 
   proof heap_root_is_minimum(@heard.items(), is_earlier)
   proof removing(@slots.items(), at)
@@ -200,6 +206,8 @@ fn Queue.remove(edit self, at: Int) -> Pending {
   while not @slots.is_empty() and @slots[0] is none {
     invariant finds_each_copy(@slots.items(), @first_ticket, @tickets, @is_pending)
     invariant lists_heard_copies(@slots.items(), @first_ticket, @heard.items())
+    invariant lists_other_copies(@slots.items(), @first_ticket, @delayed, @ready)
+    invariant are_ready(@ready, @slots.items(), @first_ticket, now)
 
     proof skipping_gap(@slots.items())
     @slots.pop_front()
@@ -213,9 +221,15 @@ fn Queue.remove(edit self, at: Int) -> Pending {
 
 // Drops tickets from the front of the lineup, until it comes to one whose copy is still waiting.
 fn skip_gaps(edit places: Lineup, slots: Deque<Pending?>, first_ticket: Size) {
+  claim starts_with_copy(places, slots.items(), first_ticket)
+  claim places.count() <= (old places).count()
+  claim drops_only_gaps(places, old places, slots.items(), first_ticket)
+
   while places.first() is some(place)
       and slots.get(place.ticket - first_ticket) is not some(some(_)) {
     decreases places.count()
+    invariant places.count() <= (old places).count()
+    invariant drops_only_gaps(places, old places, slots.items(), first_ticket)
 
     places.remove_first()
   }

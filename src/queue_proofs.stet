@@ -90,6 +90,16 @@ spec fn starts_with_copy(places: Lineup, slots: [Pending?], first_ticket: Int) -
   if places.first() is some(place) { copy_for(slots, first_ticket, place.ticket) is not none }
 }
 
+spec fn drops_only_gaps(kept: Lineup, all: Lineup, slots: [Pending?], first_ticket: Int) -> Bool {
+  every place: Place {
+    if kept.has(place) {
+      all.has(place)
+    } else {
+      not all.has(place) or copy_for(slots, first_ticket, place.ticket) is none
+    }
+  }
+}
+
 spec fn are_ready(places: Lineup, slots: [Pending?], first_ticket: Int, now: Int) -> Bool {
   every place: Place {
     if places.has(place) and copy_for(slots, first_ticket, place.ticket) is some(pending) {
