@@ -72,6 +72,14 @@ pub fn run(
     }
   }
 
+  // No copy is sent before its delay has passed, and no ready copy waits while there's a token.
+  claim if succeeds {
+    every entry in result {
+      spec ready = rules.ready_at(entry.1, offered.delays, settings.delay_ms)
+      rules.is_on_time(entry.1, ready, settings.rate, send_times(result, entry.0))
+    }
+  }
+
   // We never send an answer that was heard on its interface while its copy waited, or within the
   // window before its query.
   claim if succeeds {
@@ -145,6 +153,15 @@ proof fn plans_keep_rules(schedule: [Entry], log: Log, offered: Services, settin
       and rules.was_asked_for(entry, log.events)
   } by {
     plan.decision_is_right(given(log, offered, settings, entry.0), entry)
+  }
+
+  claim every entry in schedule {
+    spec ready = rules.ready_at(entry.1, offered.delays, settings.delay_ms)
+    rules.is_on_time(entry.1, ready, settings.rate, send_times(schedule, entry.0))
+  } by {
+    rules.sends_are_listed(schedule, entry.0)
+    rules.is_listed(schedule, entry.0, entry.1)
+    plan.decision_is_on_time(given(log, offered, settings, entry.0), entry.1)
   }
 
   claim every event in log.events { rules.is_served(event, schedule) } by {

@@ -39,6 +39,31 @@ pub spec fn keeps_to(rate: Rate, times: [Millis]) -> Bool {
   }
 }
 
+// The bucket is empty at the end of this millisecond: one more send in it would break the rate.
+pub spec fn uses_all(rate: Rate, times: [Millis], now: Int) -> Bool {
+  any first in 0..times.size {
+    any last in first..times.size {
+      times[last] <= now
+        and (last - first + 2 - rate.capacity) * rate.refill_ms > now - times[first]
+    }
+  }
+}
+
+// When the decision's copy was ready, or would have been.
+pub spec fn ready_at(decision: Decision, own_delays: [Millis?], default_ms: Int) -> Int {
+  decision.asked_at + match own_delays.get(Int(decision.answer)) {
+    some(some(own)) => own
+    else => default_ms
+  }
+}
+
+// A copy isn't sent before it's ready. From then until it's sent or canceled, the interface's
+// other sends leave no token for it.
+pub spec fn is_on_time(decision: Decision, ready: Int, rate: Rate, sends: [Millis]) -> Bool {
+  (if decision.outcome is :sent { decision.time >= ready })
+    and every now in ready..decision.time { uses_all(rate, sends, now) }
+}
+
 // Another host gave this very answer on this interface.
 pub spec fn is_hearing(event: Event, interface: Int, answer: [u8]) -> Bool {
   event.interface == interface and event.message is :answer(heard) and heard == answer
@@ -185,6 +210,19 @@ proof fn ends_with(schedule: [Entry], interface: Int) {
   spec earlier = decisions_on(schedule[..schedule.size - 1], interface)
   claim decisions_on(schedule, interface)
     == if last.0 == interface { earlier + [last.1] } else { earlier }
+}
+
+pub spec fn times_sent(decisions: [Decision]) -> [Millis] {
+  decisions.filter(decision => decision.outcome is :sent).map(decision => decision.time)
+}
+
+pub proof fn sends_are_listed(schedule: [Entry], interface: Int) {
+  claim send_times(schedule, interface) == times_sent(decisions_on(schedule, interface))
+
+  if schedule.size > 0 {
+    ends_with(schedule, interface)
+    sends_are_listed(schedule[..schedule.size - 1], interface)
+  }
 }
 
 pub proof fn is_listed(schedule: [Entry], interface: Int, decision: Decision) {
