@@ -81,7 +81,22 @@ fn print_result(command: Command, log: Log, offered: Services, settings: Setting
     if command is :replay(_, _, chosen) | :summary(_, _, chosen) { design == chosen.set }
   }
 
+  claim before replay.run(_, _, given, _, _) { given == settings }
   claim before compare.run(_, _, given, _) { given == settings }
+
+  // The listing and the summary are both of the schedule that the replay gave.
+  claim before report.each_line(listed, _, _, _) {
+    any replay.run(_, _, _, _, _) returned schedule { listed == schedule }
+  }
+
+  claim before summary.tallies(summed, _, _, window_ms) {
+    window_ms == settings.window_ms
+      and any replay.run(_, _, _, _, _) returned schedule { summed == schedule }
+  }
+
+  claim before report.each_tally(printed, _, _) {
+    any summary.tallies(_, _, _, _) returned tallies { printed == tallies }
+  }
 
   key = hash_table.random_key()
   match command {

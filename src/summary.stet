@@ -1,7 +1,9 @@
 // Sums up a schedule for each interface, to show what a delay saves and costs.
+part summary_proofs
+
 import ./bucket { Millis }
 import ./log { Event, InterfaceId, Log }
-import ./rules { Entry }
+import ./rules { Entry, is_hearing, is_listed_in_order }
 import ./services { AnswerId, Services }
 
 // `repeated` counts the sends after which another host gave the same answer within the window.
@@ -12,16 +14,41 @@ type Hearings = Map<(InterfaceId, AnswerId), Millis>
 
 // Returns a tally for each of the log's interfaces.
 pub fn tallies(schedule: [Entry], log: Log, offered: Services, window_ms: Millis) -> List<Tally> {
+  proved require is_listed_in_order(schedule)
+  claim result.size == log.interfaces.size
+  claim every interface, tally in result {
+    tally.describes(interface, schedule, log.events, offered.answers, window_ms)
+  }
+
   var all = List.filled(log.interfaces.size, Tally {})
 
   // Going backward through the schedule and the log together finds each send's next hearing.
   var hearings: Hearings = Map(), from = log.events.size
-  for (interface, decision) in reverse schedule {
+  for done, (interface, decision) in reverse schedule {
+    invariant all.size == log.interfaces.size and 0 <= from <= log.events.size
+    invariant has_first_hearings(hearings, log.events, from, offered.answers)
+    invariant every at in from..log.events.size {
+      every earlier in 0..done { schedule[earlier].1.time < log.events[at].time }
+    }
+
+    invariant every each, tally in all {
+      tally.describes(each, schedule[done..], log.events, offered.answers, window_ms)
+    }
+
     while from > 0 and log.events[from - 1].time > decision.time {
+      invariant 0 <= from <= log.events.size
+      invariant has_first_hearings(hearings, log.events, from, offered.answers)
+      invariant every at in from..log.events.size { decision.time < log.events[at].time }
+
       from -= 1
       note_hearing(edit hearings, log.events[from], offered)
     }
 
+    prove is_repeated((interface, decision), log.events, offered.answers, window_ms)
+      == (hearings.get((interface, decision.answer)) is some(first)
+        and first - decision.time <= window_ms)
+
+    proof one_more_entry(schedule, done, log.events, offered.answers, window_ms)
     edit tally = all[interface]
     match decision.outcome {
       :canceled(_) => tally.canceled += 1
