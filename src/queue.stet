@@ -166,7 +166,6 @@ fn Queue.end_delays(edit self, now: Millis) {
     invariant lists_other_copies(@slots.items(), @first_ticket, @delayed, @ready)
     invariant starts_with_copy(@delayed, @slots.items(), @first_ticket)
     invariant starts_with_copy(@ready, @slots.items(), @first_ticket)
-    invariant are_ready(@ready, @slots.items(), @first_ticket, now)
 
     @ready.add(Place { rank: ticket, ticket })
     @delayed.remove_first()
@@ -228,8 +227,6 @@ fn skip_gaps(edit places: Lineup, slots: Deque<Pending?>, first_ticket: Size) {
   while places.first() is some(place)
       and slots.get(place.ticket - first_ticket) is not some(some(_)) {
     decreases places.count()
-    invariant places.count() <= (old places).count()
-    invariant drops_only_gaps(places, old places, slots.items(), first_ticket)
 
     places.remove_first()
   }

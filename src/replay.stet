@@ -160,7 +160,6 @@ proof fn plans_keep_rules(schedule: [Entry], log: Log, offered: Services, settin
     rules.is_on_time(entry.1, ready, settings.rate, send_times(schedule, entry.0))
   } by {
     rules.sends_are_listed(schedule, entry.0)
-    rules.is_listed(schedule, entry.0, entry.1)
     plan.decision_is_on_time(given(log, offered, settings, entry.0), entry.1)
   }
 

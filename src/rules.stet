@@ -219,10 +219,7 @@ pub spec fn times_sent(decisions: [Decision]) -> [Millis] {
 pub proof fn sends_are_listed(schedule: [Entry], interface: Int) {
   claim send_times(schedule, interface) == times_sent(decisions_on(schedule, interface))
 
-  if schedule.size > 0 {
-    ends_with(schedule, interface)
-    sends_are_listed(schedule[..schedule.size - 1], interface)
-  }
+  if schedule.size > 0 { sends_are_listed(schedule[..schedule.size - 1], interface) }
 }
 
 pub proof fn is_listed(schedule: [Entry], interface: Int, decision: Decision) {

@@ -26,12 +26,6 @@ spec fn Plan.is_on_time(self, given: Given) -> Bool {
     }
 }
 
-proof fn empty_until_first_token(full_at: Int, sends: [Millis], rate: Rate, now: Int) {
-  require is_full_at(full_at, sends, rate), every time in sends { time <= now }
-  require 0 <= now < rate.first_token_at(full_at)
-  claim uses_all(rate, sends, now)
-}
-
 proof fn one_more_send(full_at: Int, sends: [Millis], rate: Rate, time: Millis) {
   require is_full_at(full_at, sends, rate)
   claim is_full_at(max(full_at, time) + rate.refill_ms, sends + [time], rate)
@@ -47,15 +41,6 @@ proof fn stays_used(rate: Rate, sends: [Millis], time: Millis) {
 proof fn waiting_is_on_time(plan: Plan, until: Millis, given: Given) {
   require plan.is_on_time(given), plan.has_reached(until, given.rate)
   claim Plan { ..plan, clock: until }.is_on_time(given)
-
-  sends = times_sent(plan.decided)
-  prove every now in plan.clock..until {
-    if now < given.rate.first_token_at(plan.full_at) { uses_all(given.rate, sends, now) }
-  } by {
-    if now < given.rate.first_token_at(plan.full_at) {
-      empty_until_first_token(plan.full_at, sends, given.rate, now)
-    }
-  }
 }
 
 proof fn turn_is_on_time(plan: Plan, given: Given) {
@@ -102,8 +87,6 @@ proof fn hearing_is_on_time(plan: Plan, heard: [u8], now: Millis, given: Given) 
   require plan.is_on_time(given), plan.has_reached(now, given.rate)
 
   claim next.is_on_time(given) and next.clock <= now
-
-  waiting_is_on_time(plan, now, given)
 }
 
 proof fn events_are_on_time(given: Given, count: Int) {
