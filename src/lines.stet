@@ -6,8 +6,8 @@ pub table Problem | message: LogLine {
   out_of_order    | "the time is earlier than the one before it"
   bad_query       | "a query names just a service, with no ="
   bad_answer      | "an answer is one word, SERVICE=DETAILS"
-  bad_delay       | "expected SERVICE=DETAILS delay N, with N in whole milliseconds, from 0 to 2^63 - 1"
-  other_delay     | "an answer that's listed twice needs the same delay on both lines, or none on either"
+  bad_delay       | "expected SERVICE=DETAILS delay N, where N is from 0 to 2^63 - 1 milliseconds"
+  other_delay     | "a repeated answer needs the same delay on both lines, or none on either"
   lone_cr         | "lines must end in LF or CR LF, and not in CR alone"
   hidden_bytes    | "there's a zero byte or a stray byte-order mark"
 }

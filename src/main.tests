@@ -323,8 +323,8 @@ test "an answer that's listed with and without a delay is a mistake in the input
     write_file("twice", "a=1\nb=1 delay 20\na=1 delay 0\n")
     expect run_command("replay twice -", input: "0 eth0 query a\n") == CommandResult {
       exit_code: 1,
-      stderr: "suppressor: twice: line 3: an answer that's listed twice needs the same delay on"
-        + " both lines, or none on either\n",
+      stderr: "suppressor: twice: line 3: a repeated answer needs the same delay on both"
+        + " lines, or none on either\n",
     }
   })
 }
