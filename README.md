@@ -6,9 +6,10 @@ were heard recently: a sorted list, and a hash table with a random secret key.
 
 A query queues each of our answers for that service on its interface, unless a copy is already
 waiting there. A copy is canceled as soon as another host has given the identical answer on that
-interface: while the copy waits, or within the window before its query. Every other copy is sent, in
-order, as soon as the interface's token bucket holds a token, and uses it. NOTES.md has the finer
-rules.
+interface: while the copy waits, or within the window before its query. A copy is ready once its
+delay has passed, which gives another host time to answer first. Whenever the interface's token
+bucket holds a token, the ready copy that was queued first is sent, and uses it. NOTES.md has the
+finer rules.
 
 ## Running it
 
@@ -23,7 +24,22 @@ rules.
     2200 eth0 sent print=desk-7:9100 asked 2000
     6 sent, 1 canceled
 
-The totals go to standard error. `compare` times whole replays, without the reading and printing:
+The totals go to standard error. `summary` sums up the same schedule for each interface that the log
+names, to show what a delay saves and costs:
+
+    $ tmp/suppressor summary examples/services.txt examples/office.txt
+    eth0 sent 5 canceled 0 repeated 1 longest-wait 0
+    wlan0 sent 2 canceled 0 repeated 0 longest-wait 0
+    7 sent, 0 canceled
+    $ tmp/suppressor summary examples/services.txt examples/office.txt --delay-ms 50
+    eth0 sent 4 canceled 1 repeated 0 longest-wait 50
+    wlan0 sent 2 canceled 0 repeated 0 longest-wait 50
+    6 sent, 1 canceled
+
+`repeated` counts the sends after which the identical answer was heard on that interface, at most
+one window later. `longest-wait` is the longest time from a copy's query to its send.
+
+`compare` times whole replays, without the reading and printing:
 
     $ examples/busy_log.sh 1000000 2000 | tmp/suppressor compare examples/services.txt -
     1,000,000 events, and both designs agree: 424 sent, 36518 canceled
@@ -36,23 +52,31 @@ The totals go to standard error. `compare` times whole replays, without the read
 | `--capacity N` | 5 | The most tokens that an interface's bucket holds |
 | `--refill-ms N` | 200 | How long a bucket takes to earn a token |
 | `--window-ms N` | 1000 | How long an answer that's heard suppresses ours |
-| `--set hash`, `--set sorted` | hash | The design that `replay` uses |
+| `--delay-ms N` | 0 | How long an answer waits, unless it has a delay of its own |
+| `--set hash`, `--set sorted` | hash | The design that `replay` or `summary` uses |
 
 It exits with 1 for a mistake in the input, 2 for a wrong option or a file that can't be read, and 3
-if output was lost. If its reader goes away, as with `| head`, `replay` ends quietly with 141.
+if output was lost. If its reader goes away, as with `| head`, `replay` or `summary` ends quietly
+with 141.
 
 The log is held in memory. Ten million lines (370 MB) take about 3 seconds and 800 MB with the hash
 table. The sorted list slows down as the window holds more different answers, and `compare` runs
-each design at least eight times.
+each design at least eight times. Delays cost little time, unless very many copies become ready in
+another order than they were queued in. With a million answers that each have a different delay, a
+decision takes about five times as long.
 
 ## The files
-The services file has one of our answers on each line, as the single word `SERVICE=DETAILS`. The log,
-which is `-` for standard input, has two kinds of line, in order of time:
+The services file has one of our answers on each line, with or without a delay of its own:
+
+    SERVICE=DETAILS
+    SERVICE=DETAILS delay N
+
+The log, which is `-` for standard input, has two kinds of line, in order of time:
 
     TIME INTERFACE query SERVICE
     TIME INTERFACE answer SERVICE=DETAILS
 
-TIME is in whole milliseconds. Names and answers are compared byte for byte. Both files may have
+TIME and N are whole milliseconds. Names and answers are compared byte for byte. Both files may have
 blank lines, and comment lines that begin with `#`. Lines end in LF or CR LF.
 
 The last line needs no line end, so **a log that's cut off inside its last word can't be noticed.**
@@ -64,12 +88,14 @@ src/replay.stet):
 - A copy is never sent if its answer was heard on that interface while it waited, or within the
   window before its query. It's canceled only if it was, in the first millisecond that it could be,
   and the hearing that's given is the latest.
+- No copy is sent before its delay has passed: its answer's own, or else `--delay-ms`. In every
+  millisecond in which a ready copy is left waiting, one more send would break the next rule.
 - Over any stretch of time, an interface sends at most one bucketful, plus one answer for each
   refill time.
 - Each of a query's answers is sent or canceled, no earlier than the query, and nothing is announced
   that wasn't asked for.
-- Each interface makes exactly the decisions of a plain description, src/plan.stet: the copies that
-  aren't canceled go in the order that they were queued, each as soon as the bucket holds a token.
+- Each interface makes exactly the decisions of a plain description, src/plan.stet: whenever the
+  bucket holds a token, the ready copy that was queued first is sent, unless it's canceled.
   Decisions are listed by time, then by interface, and then in the order of the queue.
 - The sorted list and the hash table give the same schedule, whatever the key.
 - A replay always ends. Once a log has been read, it's refused only if a copy that no hearing
@@ -80,6 +106,8 @@ src/replay.stet):
   uses none. A bucket never holds more than its capacity.
 - A log that's accepted is in order of time. Looking up a service gives all of the answers that were
   read for it, and no others.
+- `summary` makes the replay that `replay` would, with the settings that were read. Its four numbers
+  for each interface are exactly those of that schedule and log.
 - `--set` runs the design that it names. `compare` checks one design against the other, and puts
   each one's name on its own time. All of its replays, timed or not, have the settings that were
   read.
@@ -89,14 +117,14 @@ The proofs of the schedule start from the events and settings that were read, an
 printed. They say nothing about a run that panics or runs out of memory.
 
 **Only tested:**
-- Reading the files and options, the defaults, and printing the report. The whole command is
-  compared with a slow model on generated logs, and each decision on a log of a million lines is
-  checked separately.
+- Reading the files, their delays and the options, the defaults, and printing the report or the
+  summary. Both commands are compared with a slow model on generated logs, and each decision on a
+  log of a million lines is checked separately.
 - That a file is read in full or refused, whether it has other line ends, is in UTF-16 or has
   byte-order marks.
 - That no input makes it panic.
 - That both sets drop old answers, so that their size follows the window and not the log.
-- That canceling from a long queue is quick.
+- That canceling from a long queue is quick, and so is sending past copies that aren't ready.
 - The rest of `compare`'s table, such as its baseline and its rates.
 
 **Checked at run time:** `compare` still replays its log with both designs first, and stops with a
