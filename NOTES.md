@@ -1,7 +1,10 @@
 # Notes
 
 ## Open questions about the spec
-None.
+- Should an `up` be let off the token bucket or suppression? Its ticket says that all of our answers
+  go straight away, but lifts only their delays, and SPEC.md allows no exception to either rule. So
+  both still apply. With the defaults, an `up` sends five answers at once and then one every 200 ms,
+  and an answer that was heard there within the window is canceled.
 
 ## Rules that must always hold
 1. Nothing is sent on an interface unless its bucket holds a token, and each send uses one.
@@ -10,20 +13,25 @@ None.
    gives an answer, no copy of it that was waiting there is ever sent, however long the queue is.
 4. We never cancel an answer for any other reason: not for one that was heard outside the window or
    on another interface, or that's only similar.
-5. No query for a service of ours is forgotten. Each of its answers is either canceled or sent.
-6. No copy is sent before its delay has passed, and no ready copy is left waiting while its
-   interface's bucket holds a token. Of the ready copies, the one that was queued first goes first.
+5. No `up`, and no query for a service of ours, is forgotten. Each of its answers is either canceled
+   or sent.
+6. No copy is sent before its delay has passed or an `up` has ended it, and no ready copy is left
+   waiting while its interface's bucket holds a token. Of the ready copies, the one that was queued
+   first goes first.
 7. The sorted list and the hash table make the same decision for every answer in every log.
 8. `compare` times replays with the user's settings.
 9. `summary` describes exactly the schedule that `replay` lists for the same input and options.
+10. An `up` changes nothing on any other interface.
+11. Two copies of one answer never wait on the same interface.
+12. A log with no `up` line gives the results that it would if there were no such kind of line.
 
 ## Other rules
 - A copy is canceled in the first millisecond in which it's waiting and its answer has been heard
   within the window, both ends included. That's the time of its query or of the hearing, even with
   `--window-ms 0`. Its delay, its place in the queue and the bucket's tokens make no difference.
-- A copy is ready from its asked time plus its delay. Until then it keeps its place in the queue,
-  neither uses nor reserves a token, and holds up no other copy. Later queries join it, and move
-  neither its asked time nor its ready time.
+- A copy is ready from its asked time plus its delay, or from an `up` if that's sooner. Until then it
+  keeps its place in the queue, neither uses nor reserves a token, and holds up no other copy. Later
+  queries join it, and move neither its asked time nor its ready time.
 - A canceled copy uses no token, and leaves the queue. Its line gives the latest hearing. A query in
   a later millisecond makes a new copy, at the back of the queue and with its own asked time.
 - All the lines of one millisecond are taken in before anything is decided in it. So a query joins a
@@ -33,7 +41,11 @@ None.
   they were queued. One query's answers are queued in the order of the services file.
 - Every bucket starts full. A full bucket earns nothing, so its next token comes one whole refill
   time after it's first drawn on.
-- We announce only in reply to a query. To model an unprompted announcement, add a query to the log.
+- We announce only for a query or an `up`. An `up` counts as a query for all of our answers, in the
+  order of the services file, and then makes every copy that's waiting on its interface ready. A
+  copy that was there already keeps its asked time and its place, ahead of the new ones.
+- An `up` neither refills the bucket nor forgets what was heard. A query or another `up` joins the
+  copies that are still waiting for a token, and a query after a copy has gone has its usual delay.
 - What we send doesn't count as heard, so a repeated query gets a repeated answer.
 - The log's format is the one in README.md. Every answer in it counts as another host's, so a
   recording has to leave out our own.
@@ -50,4 +62,5 @@ None.
   refused, whether for its delay or for a token. A copy that's canceled by then doesn't count,
   however late its turn would have been.
 - It's sized for several interfaces. Each one takes a byte for each of our answers, so 50,000 of
-  both take 2.4 GB. A query goes through all of its service's answers, even those that are waiting.
+  both take 2.4 GB. A query goes through all of its service's answers, even those that are waiting,
+  and an `up` through all of ours.
