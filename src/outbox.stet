@@ -16,9 +16,10 @@ OutOfTime is Shown {
   }
 }
 
-// `clock` is the time at which a copy was last queued, heard or decided.
+// `clock` is the time at which a copy was last queued, heard, hurried or decided.
 pub type Outbox { pub readonly bucket: Bucket, queue: Queue, pub readonly clock: Millis }
   claim @bucket.counted_at <= @clock and @queue.is_not_ahead_of(@clock)
+  claim every pending in @queue.items() { pending.asked_at <= @clock }
 
 pub spec fn Outbox.waiting(self) -> [Pending] { @queue.items() }
 
@@ -78,6 +79,16 @@ pub fn Outbox.hear(edit self, answer: AnswerId, now: Millis) {
 
   @clock = now
   @queue.mark_heard(answer, now)
+}
+
+// Ends the delay of every copy that's waiting. Each still needs a token.
+pub fn Outbox.hurry(edit self, now: Millis) {
+  require now >= @clock
+  claim identical(@bucket, old @bucket) and @clock == now
+  claim @waiting() == (old self).waiting().map(pending => pending.hurried(now))
+
+  @clock = now
+  @queue.hurry(now)
 }
 
 // Returns when a copy can next be sent or canceled. That's none if nothing is waiting, or if that

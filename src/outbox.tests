@@ -55,3 +55,14 @@ test "a canceled copy's ready time brings no turn" {
     expect outbox.next_turn() == next
   }
 }
+
+test "hurried copies go in the order of the queue, one for each token, whatever their delays" {
+  var (outbox, ids) = three_waiting([Int.max_value(), 500, each(0, 3, 4, 50)])
+  outbox.hurry(103)
+  for place, answer in ids {
+    expect outbox.decide_next()
+      == Decision { time: 103 + 10 * place, answer, asked_at: 100, outcome: :sent }
+  }
+
+  expect outbox.is_empty()
+}

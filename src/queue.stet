@@ -12,6 +12,11 @@ pub data Pending { answer: AnswerId, asked_at: Millis, delay_ms: Millis, heard_a
 // This may be too late to be a Millis.
 pub spec fn Pending.ready_at(self) -> Int { @asked_at + @delay_ms }
 
+// The copy, with its delay cut short if that would last past `now`.
+pub spec fn Pending.hurried(self, now: Millis) -> Pending {
+  if @asked_at <= now < @ready_at() { Pending { ..self, delay_ms: now - @asked_at } } else { self }
+}
+
 // Whether the copy could be canceled at `now`, or else sent if there's a token.
 pub spec fn Pending.can_leave(self, now: Int, has_token: Bool) -> Bool {
   @heard_at is not none or (has_token and @ready_at() <= now)
@@ -139,6 +144,28 @@ pub fn Queue.mark_heard(edit self, answer: AnswerId, now: Millis) {
   proof marking(@slots.items(), ticket - @first_ticket, answer, now)
   @slots.set(ticket - @first_ticket, Pending { ..pending, heard_at: now })
   if pending.heard_at is none { @heard.push(ticket, is_earlier) }
+}
+
+// Makes every copy ready by `now`.
+pub fn Queue.hurry(edit self, now: Millis) {
+  proved require @is_not_ahead_of(now)
+  proved require every pending in @items() { pending.asked_at <= now }
+  claim @items() == (old self).items().map(pending => pending.hurried(now))
+  claim @is_not_ahead_of(now)
+
+  @end_delays(now)
+
+  // This goes by `tickets`, since the slots may have any number of gaps, and `delayed` lacks the
+  // copies that would never be ready.
+  for _, ticket in @tickets {
+    at = ticket - @first_ticket
+    if @slots.get(at) is some(some(pending)) and pending.delay_ms > now - pending.asked_at {
+      @slots.set(at, Pending { ..pending, delay_ms: now - pending.asked_at })
+      @ready.add(Place { rank: ticket, ticket })
+    }
+  }
+
+  @delayed = Lineup.new()
 }
 
 // Removes the first copy that can leave at `now`.

@@ -2,7 +2,12 @@ import ./services { Services }
 
 type Which = Int where 0 <= it < 5
 type Short = Int where 0 <= it < 8
-type Step = push(Which, delay_ms: Short, heard_at: u8?) | mark_heard(Which) | pop(has_token: Bool)
+
+type Step =
+  | push(Which, delay_ms: Short, heard_at: u8?)
+  | mark_heard(Which)
+  | hurry
+  | pop(has_token: Bool)
 
 fn five_answers() -> List<AnswerId> {
   offered = Services.parse("a=1\na=2\na=3\na=4\na=5")
@@ -47,6 +52,12 @@ test "it behaves as a plain list does" (steps: List<Step>) {
       :mark_heard(which) => if list.find_where(each => each.answer == ids[which]) is some(at) {
         queue.mark_heard(ids[which], now)
         list[at].heard_at = now
+      }
+      :hurry => {
+        queue.hurry(now)
+        for edit pending in list {
+          pending.delay_ms = min(pending.delay_ms, now - pending.asked_at)
+        }
       }
       :pop(has_token) => {
         first = list.find_where(pending => {
