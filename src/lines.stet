@@ -5,6 +5,7 @@ pub table Problem | message: LogLine {
   bad_time        | "the time must be a whole number of milliseconds, from 0 to 2^63 - 1"
   out_of_order    | "the time is earlier than the one before it"
   bad_query       | "a query names just a service, with no ="
+  bad_up          | "expected TIME INTERFACE up, with nothing after it"
   bad_answer      | "an answer is one word, SERVICE=DETAILS"
   bad_delay       | "expected SERVICE=DETAILS delay N, where N is from 0 to 2^63 - 1 milliseconds"
   other_delay     | "a repeated answer needs the same delay on both lines, or none on either"

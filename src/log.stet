@@ -1,4 +1,4 @@
-// A recorded log of the queries and answers that were seen on each interface.
+// A recorded log of each interface's queries and answers, and of when it came up.
 import ./bucket { Millis }
 import ./lines { Line }
 import ./services { AnswerId, Services }
@@ -6,8 +6,9 @@ import ./services { AnswerId, Services }
 // Interfaces are numbered in the order that the log first names them.
 pub type InterfaceId = Size
 
-// A query is kept as our answers to it, so that timing a replay doesn't time looking those up.
-pub type Message = query([AnswerId]) | answer([u8])
+// A query is kept as our answers to it, so that timing a replay doesn't time looking those up. An
+// `up` has all of our answers.
+pub type Message = query([AnswerId]) | answer([u8]) | up([AnswerId])
 
 pub data Event { time: Millis, interface: InterfaceId, message: Message }
 
@@ -32,12 +33,21 @@ pub fn Log.parse(input: [u8], offered: Services) -> Log {
     digits = words.next() else fail line.bad(:bad_fields)
     name = words.next() else fail line.bad(:bad_fields)
     kind = words.next() else fail line.bad(:bad_fields)
-    subject = words.next() else fail line.bad(:bad_fields)
-    if words.next() is not none { fail line.bad(:bad_fields) }
+    subject = words.next()
+    if kind == "up" {
+      if subject is not none { fail line.bad(:bad_up) }
+    } else if subject is none or words.next() is not none {
+      fail line.bad(:bad_fields)
+    }
 
     time = digits.parse_digits(10) else fail line.bad(:bad_time)
     if events.last() is some(previous) and time < previous.time { fail line.bad(:out_of_order) }
-    message = parse_message(line, kind, subject, offered)
+    message: Message = if subject is some(word) {
+      parse_message(line, kind, word, offered)
+    } else {
+      :up(offered.all)
+    }
+
     next_id = ids.size
     events.push(Event { time, interface: ids.get_or_insert(name, next_id), message })
   }

@@ -1,6 +1,6 @@
 import ./lines { BadLine, Problem }
 
-// Describes each event. A query is shown as the number of answers that we have for it.
+// Describes each event. A query or an `up` is shown with the number of answers that we have for it.
 fn events(input: [u8]) -> List<Text> {
   offered = Services.parse("print=a\nprint=b")
   log = Log.parse(input, offered)
@@ -8,6 +8,7 @@ fn events(input: [u8]) -> List<Text> {
     message = match event.message {
       :query(ours) => "{ours.size} of ours"
       :answer(heard) => heard.utf8_lossy()
+      :up(ours) => "up with {ours.size}"
     }
 
     "{event.time} {log.interfaces[event.interface].utf8_lossy()}#{event.interface} {message}"
@@ -18,6 +19,11 @@ test "queries and answers on two interfaces" {
   expect events("# start\n0 wlan0 query print\r\n0\teth0  answer print=c\n\n7 wlan0 query scan")
     == ["0 wlan0#0 2 of ours", "0 eth0#1 print=c", "7 wlan0#0 0 of ours"]
   expect events("").is_empty()
+}
+
+test "an up names its interface, and has all of our answers" {
+  expect events("0 wlan0 up\r\n0\tup  up \n7 wlan0 query up")
+    == ["0 wlan0#0 up with 2", "0 up#1 up with 2", "7 wlan0#0 0 of ours"]
 }
 
 test "another host's answer needn't be UTF-8" {
@@ -50,6 +56,13 @@ test "a bad line is refused, with its number" {
     ("4 wlan0 query print", Problem.out_of_order),
     ("5 eth0 query print=a", Problem.bad_query),
     ("5 eth0 answer print", Problem.bad_answer),
+    ("5 up", Problem.bad_fields),
+    ("5 eth0 UP", Problem.bad_fields),
+    ("5 eth0 up print", Problem.bad_up),
+    ("5 eth0 up # at last", Problem.bad_up),
+    ("5 eth0 up\r6 eth0 up", Problem.bad_up),
+    ("5.5 eth0 up", Problem.bad_time),
+    ("4 eth0 up", Problem.out_of_order),
   )
   expect events("5 eth0 query scan\n\n{line}") fails BadLine { number: 3, problem }
 }

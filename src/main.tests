@@ -318,6 +318,122 @@ test "a copy that will never be ready holds up no other, and can be canceled" wi
   )
 }
 
+test "an up sends every answer once, in the file's order and with no delay" with scenarios {
+  expect_replay(
+    ours: "print=a, scan=b delay 500, print=c, print=a",
+    options: "--delay-ms 120",
+    log: "40 eth0 up",
+    report: """
+      40 eth0 sent print=a asked 40
+      40 eth0 sent scan=b asked 40
+      40 eth0 sent print=c asked 40
+      """,
+    totals: "3 sent, 0 canceled",
+  )
+}
+
+test "an up ends the delay of a waiting copy, on its own interface alone" with scenarios {
+  expect_replay(
+    ours: "print=a, scan=b",
+    options: "--delay-ms 120",
+    log: """
+      0 eth0 query scan
+      10 wlan0 query scan
+      50 eth0 up
+      """,
+    report: """
+      50 eth0 sent scan=b asked 0
+      50 eth0 sent print=a asked 50
+      130 wlan0 sent scan=b asked 10
+      """,
+    totals: "3 sent, 0 canceled",
+  )
+}
+
+test "a query or an up in an up's millisecond adds no send, and a later query waits"
+    with scenarios {
+  expect_replay(
+    ours: "print=a, scan=b",
+    options: "--delay-ms 100",
+    log: """
+      7 eth0 query scan
+      7 eth0 up
+      7 eth0 query print
+      7 eth0 up
+      8 eth0 query print
+      """,
+    report: """
+      7 eth0 sent scan=b asked 7
+      7 eth0 sent print=a asked 7
+      108 eth0 sent print=a asked 8
+      """,
+    totals: "3 sent, 0 canceled",
+  )
+}
+
+test "interfaces may come up again, and keep their order" with scenarios {
+  expect_replay(
+    ours: "print=a, scan=b",
+    options: "",
+    log: """
+      0 wlan0 up
+      0 eth0 up
+      5000 eth0 up
+      5000 wlan0 up
+      """,
+    report: """
+      0 wlan0 sent print=a asked 0
+      0 wlan0 sent scan=b asked 0
+      0 eth0 sent print=a asked 0
+      0 eth0 sent scan=b asked 0
+      5000 wlan0 sent print=a asked 5000
+      5000 wlan0 sent scan=b asked 5000
+      5000 eth0 sent print=a asked 5000
+      5000 eth0 sent scan=b asked 5000
+      """,
+    totals: "8 sent, 0 canceled",
+  )
+}
+
+test "summary and compare count an up's sends like any others" with scenarios {
+  input = "0 eth0 query print\n90 eth0 up\n100 wlan0 up\n400 eth0 answer scan=b\n"
+  with_tool(() => {
+    write_file("two", "print=a delay 300\nscan=b\n")
+    expect run_command("summary two -", input: input) == CommandResult {
+      stdout: """
+        eth0 sent 2 canceled 0 repeated 1 longest-wait 90
+        wlan0 sent 2 canceled 0 repeated 0 longest-wait 0
+
+        """,
+      stderr: "4 sent, 0 canceled\n",
+    }
+
+    result = run_command("compare two -", input: input)
+    expect result.exit_code == 0
+    expect result.stdout.starts_with("4 events, and both designs agree: 4 sent, 0 canceled\n")
+  })
+}
+
+test "an up names its interface even if we have no answers" with scenarios {
+  with_tool(() => {
+    write_file("empty", "# nothing yet\n")
+    expect run_command("summary empty -", input: "3 wlan0 up\n") == CommandResult {
+      stdout: "wlan0 sent 0 canceled 0 repeated 0 longest-wait 0\n",
+      stderr: "0 sent, 0 canceled\n",
+    }
+  })
+}
+
+test "a word after up is a mistake in the input" with scenarios {
+  with_tool(() => {
+    write_file("one", "print=a\n")
+    expect run_command("replay one -", input: "0 eth0 up\n5 eth0 up print\n") == CommandResult {
+      exit_code: 1,
+      stderr: "suppressor: -: line 2: expected TIME INTERFACE up, with nothing after it\n",
+    }
+  })
+}
+
 test "an answer that's listed with and without a delay is a mistake in the input" with scenarios {
   with_tool(() => {
     write_file("twice", "a=1\nb=1 delay 20\na=1 delay 0\n")

@@ -21,7 +21,7 @@ pub spec data Given {
 }
 
 // `full_at` is when the bucket will be full again, and `clock` is the time at which a copy was
-// last queued, heard or decided.
+// last queued, heard, hurried or decided.
 pub spec data Plan {
   full_at: Int = 0,
   clock: Millis = 0,
@@ -42,6 +42,7 @@ pub spec fn Given.after_events(self, count: Int) -> Plan {
   match event.message {
     :query(ours) => plan.after_query(ours, event.time, self, count - 1)
     :answer(heard) => plan.after_hearing(heard, event.time, self)
+    :up(ours) => plan.after_query(ours, event.time, self, count - 1).hurried(event.time)
   }
 }
 
@@ -75,6 +76,11 @@ pub spec fn Given.recent_hearing(self, answer: AnswerId, now: Int, seen: Int) ->
 pub spec fn Plan.with_copy(self, new: Pending) -> Plan {
   if @waiting.any(pending => pending.answer == new.answer) { return self }
   Plan { ..self, clock: new.asked_at, waiting: @waiting + [new] }
+}
+
+// When the interface comes up, every copy stops waiting for its delay, and keeps its place.
+pub spec fn Plan.hurried(self, now: Millis) -> Plan {
+  Plan { ..self, clock: now, waiting: @waiting.map(pending => pending.hurried(now)) }
 }
 
 pub spec fn Plan.after_hearing(self, heard: [u8], now: Millis, given: Given) -> Plan {

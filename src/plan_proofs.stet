@@ -134,7 +134,7 @@ proof fn events_keep_rules(given: Given, count: Int) {
     plan = given.after_events(count - 1).after_turns(event.time - 1, given.rate)
     if event.interface == given.interface {
       match event.message {
-        :query(ours) => query_keeps_rules(plan, ours, event.time, given, count - 1)
+        :query(ours) | :up(ours) => query_keeps_rules(plan, ours, event.time, given, count - 1)
         :answer(heard) => hearing_keeps_rules(plan, heard, event.time, given, count - 1)
       }
     }

@@ -236,6 +236,10 @@ fn run_with(
         set.add(Heard { interface, answer, time })
         scheduler.hear(interface, answer, time)
       }
+      :up(ours) => {
+        scheduler.queue_all(interface, ours, time, set, proof_only(done))
+        scheduler.hurry(interface, time)
+      }
     }
   }
 

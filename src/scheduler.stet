@@ -36,7 +36,7 @@ spec fn Scheduler.keeps_buckets(self) -> Bool {
   }
 }
 
-// There's a turn for each outbox at the time that it's due. A hearing or a query can move that
+// There's a turn for each outbox at the time that it's due. A line of the log can move that
 // time, and the old turn is then left in the heap for a while.
 spec fn has_each_turn(turns: [Turn], outboxes: [Outbox]) -> Bool {
   (every turn in turns { turn.interface < outboxes.size }) and every interface, outbox in outboxes {
@@ -167,6 +167,17 @@ fn Scheduler.hear(edit self, interface: InterfaceId, heard: [u8], now: Millis) {
     outbox.hear(answer, now)
     @add_turn(interface, was_due)
   }
+}
+
+// Makes every copy that's waiting on the interface ready.
+fn Scheduler.hurry(edit self, interface: InterfaceId, now: Millis) {
+  proved require @is_sound() and @has_reached(now) and interface < @outboxes.size
+  claim @changes_only(interface, old self) and @is_sound() and @has_reached(now)
+  claim @plan(interface) == (old self).plan(interface).hurried(now)
+
+  was_due = @outboxes[interface].next_turn()
+  @outboxes[interface].hurry(now)
+  @add_turn(interface, was_due)
 }
 
 // Gives the interface a new turn, unless the one that it has is still at the right time.

@@ -4,14 +4,16 @@ import ./lines { Line }
 
 pub type AnswerId = index of Services.answers
 
-// `delays` has each answer's own delay, if it has one.
+// `delays` has each answer's own delay, if it has one. `all` has every id, in the file's order.
 pub type Services {
   pub readonly answers: List<List<u8>>,
   pub readonly delays: List<Millis?>,
+  pub readonly all: List<AnswerId>,
   by_service: Map<List<u8>, List<AnswerId>>,
   ids: Map<List<u8>, AnswerId>,
 }
   claim @delays.size == @answers.size
+  claim @all.size == @answers.size and every index, id in @all { Int(id) == index }
   claim is_index(@by_service, @answers)
   claim has_each_id(@ids, @answers)
 
@@ -45,7 +47,7 @@ pub fn service_of(answer: [u8]) -> [u8]? {
 
 // Reads a services file, which has one answer on each line.
 pub fn Services.parse(input: [u8]) -> Services {
-  var services = Services { answers: [], delays: [], by_service: Map(), ids: Map() }
+  var services = Services { answers: [], delays: [], all: [], by_service: Map(), ids: Map() }
   for line in lines.of(input) {
     invariant is_index(services.by_service, services.answers)
     invariant has_each_id(services.ids, services.answers)
@@ -59,6 +61,7 @@ pub fn Services.parse(input: [u8]) -> Services {
       services.answers.push(answer)
       services.delays.push(delay_ms)
       id = AnswerId.at(services.answers, services.answers.size - 1)
+      services.all.push(id)
       services.by_service.get_or_insert(service, []).push(id)
       services.ids[answer] = id
     }

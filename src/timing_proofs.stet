@@ -103,7 +103,7 @@ proof fn events_are_on_time(given: Given, count: Int) {
     turns_are_on_time(given.after_events(count - 1), event.time - 1, given)
     plan = given.after_events(count - 1).after_turns(event.time - 1, given.rate)
     match event.message {
-      :query(ours) => query_is_on_time(plan, ours, event.time, given, count - 1)
+      :query(ours) | :up(ours) => query_is_on_time(plan, ours, event.time, given, count - 1)
       :answer(heard) => hearing_is_on_time(plan, heard, event.time, given)
     }
   }
