@@ -591,10 +591,7 @@ test "a reader that goes away ends the tool with 141" with scenarios {
 
 // Runs the real command on a generated log.
 fn run_on(command: Str, log: [Line], rules: Rules) -> CommandResult {
-  input = log.map(line => {
-    "{line.time} {line.interface} {if line.is_query { "query" } else { "answer" }} {line.subject}"
-  })
-
+  input = log.map(line => "{line.time} {line.interface} {line.kind.name} {line.subject}")
   options = "--capacity {rules.capacity} --refill-ms {rules.refill_ms}"
     + " --window-ms {rules.window_ms} --delay-ms {rules.delay_ms}"
   var services = ""
@@ -650,8 +647,9 @@ test "both designs match a model" (
   window_ms: u8,
   delay_ms: Delay,
   own: [Delay?; 4],
+  has_ups: Bool,
 ) with scenarios {
-  log = model.random_log(2 * Int(size), seed)
+  log = model.random_log(2 * Int(size), seed, has_ups)
   rules = Rules {
     capacity,
     refill_ms,
@@ -669,7 +667,7 @@ test "both designs match a model" (
 
 // Each of the other decisions leaves an old turn behind, so the turns are renewed many times.
 test "a copy with a long delay keeps its turn while many others come and go" with scenarios {
-  log = model.random_log(1000, each(1, 2, 3))
+  log = model.random_log(1000, each(1, 2, 3), has_ups: false)
   rules = Rules {
     capacity: 2,
     refill_ms: 3,
@@ -692,8 +690,9 @@ test "summary describes the schedule that replay lists" (
   window_ms: u8,
   delay_ms: Delay,
   own: [Delay?; 4],
+  has_ups: Bool,
 ) with scenarios {
-  log = model.random_log(size, seed)
+  log = model.random_log(size, seed, has_ups)
   rules = Rules {
     capacity,
     refill_ms,
@@ -717,8 +716,9 @@ test "there's no flood, no echo, no needless silence and no answer unasked" (
   window_ms: u8,
   delay_ms: Delay,
   own: [Delay?; 4],
+  has_ups: Bool,
 ) with scenarios {
-  log = model.random_log(size, seed)
+  log = model.random_log(size, seed, has_ups)
   rules = Rules {
     capacity,
     refill_ms,
@@ -733,7 +733,15 @@ test "there's no flood, no echo, no needless silence and no answer unasked" (
       expect row.heard
         == model.last_heard_in_window(log, row.interface, row.answer, row.time, rules)
       expect log.any(line => line.time == row.asked and line.asks_for(row.interface, row.answer))
-      expect row.heard is not none or row.time >= row.asked + rules.delay_of(row.answer)
+      expect row.heard is not none
+        or row.time >= row.asked + rules.delay_of(row.answer)
+        or model.came_up(log, row.interface, row.asked, row.time)
+
+      // No other copy of the answer was waiting at the same time.
+      expect rows.count(other => {
+        (other.interface, other.answer) == (row.interface, row.answer)
+          and other.asked <= row.time <= other.time
+      }) == 1
 
       // No copy goes on waiting once it could be canceled.
       for earlier in row.asked..row.time {
@@ -752,10 +760,12 @@ test "there's no flood, no echo, no needless silence and no answer unasked" (
       }
     }
 
-    // A query waits for its delay, and then for at most one token for each of our answers.
+    // A query waits for its delay, and then for at most one token for each of our answers. An
+    // `up` waits only for the tokens.
     for line in log {
       for answer in our_answers.filter(ours => line.asks_for(line.interface, ours)) {
-        latest = line.time + rules.delay_of(answer) + our_answers.size * refill_ms
+        delay = if line.kind is :up { 0 } else { rules.delay_of(answer) }
+        latest = line.time + delay + our_answers.size * refill_ms
         expect rows.any(row => {
           line.time <= row.time <= latest
             and row.interface == line.interface
@@ -763,6 +773,23 @@ test "there's no flood, no echo, no needless silence and no answer unasked" (
         })
       }
     }
+  })
+}
+
+test "an interface's ups change nothing on the others" (
+  size: u8,
+  seed: u32,
+  capacity: Small,
+  refill_ms: Small,
+  window_ms: u8,
+  delay_ms: Delay,
+) with scenarios {
+  log = model.random_log(size, seed, has_ups: true)
+  without = log.filter(line => line.kind is not :up or line.interface != "eth0")
+  rules = Rules { capacity, refill_ms, window_ms, delay_ms, own_delays: [none, 90, 0, none] }
+  with_tool(() => {
+    expect replayed(log, rules, "hash").filter(row => row.interface != "eth0")
+      == replayed(without, rules, "hash").filter(row => row.interface != "eth0")
   })
 }
 

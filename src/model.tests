@@ -1,7 +1,10 @@
 // A slow model of the replay, and logs to try it on. It calls none of the program's code.
 import random
 
-pub data Line { time: Int, interface: Text, is_query: Bool, subject: Text }
+pub type Kind = query | answer | up
+
+// An `up` has an empty subject.
+pub data Line { time: Int, interface: Text, kind: Kind, subject: Text }
 
 // `own_delays` has one for each of `our_answers`.
 pub data Rules {
@@ -18,11 +21,16 @@ pub data Row { time: Int, interface: Text, answer: Text, asked: Int, heard: Int?
 pub const our_answers: List<Text> = ["print=a", "scan=a", "print=ab", "print=b"]
 
 // The log has ties, silences, and enough other answers to make both sets sweep out old ones.
-pub fn random_log(size: Int, seed: u32) -> List<Line> {
+pub fn random_log(size: Int, seed: u32, has_ups: Bool) -> List<Line> {
   var rng = random.new(seed), time = 0, log = List<Line>()
   for _ in 0..size {
     time += if rng.below(50) == 0 { rng.below(60) } else { rng.below(2) }
     interface = ["eth0", "eth1", "wlan0"][rng.below(3)]
+    if has_ups and rng.below(15) == 0 {
+      log.push(Line { time, interface, kind: :up, subject: "" })
+      continue
+    }
+
     is_query = rng.below(3) == 0
     subject: Text = if is_query {
       ["print", "scan", "fax"][rng.below(3)]
@@ -32,14 +40,20 @@ pub fn random_log(size: Int, seed: u32) -> List<Line> {
       "print={rng.below(40)}"
     }
 
-    log.push(Line { time, interface, is_query, subject })
+    log.push(Line { time, interface, kind: if is_query { :query } else { :answer }, subject })
   }
 
   log
 }
 
 pub fn Line.asks_for(self, interface: Str, answer: Str) -> Bool {
-  @is_query and @interface == interface and answer.starts_with("{@subject}=")
+  @interface == interface
+    and (@kind is :up or (@kind is :query and answer.starts_with("{@subject}=")))
+}
+
+// Whether the interface came up at some time from `first` to `last`.
+pub fn came_up(log: [Line], interface: Str, first: Int, last: Int) -> Bool {
+  log.any(line => line.kind is :up and line.interface == interface and first <= line.time <= last)
 }
 
 pub fn Rules.delay_of(self, answer: Str) -> Int {
@@ -56,7 +70,7 @@ pub fn last_heard_in_window(
 ) -> Int? {
   log.last_where(line => {
     now - rules.window_ms <= line.time <= now
-      and not line.is_query
+      and line.kind is :answer
       and line.interface == interface
       and line.subject == answer
   })?.time
@@ -88,7 +102,7 @@ pub fn modeled(log: [Line], rules: Rules) -> List<Row> {
     for edit link in links {
       for (answer, asked) in replace(edit link.waiting, []) {
         heard = last_heard_in_window(log, link.name, answer, now, rules)
-        is_ready = now >= asked + rules.delay_of(answer)
+        is_ready = now >= asked + rules.delay_of(answer) or came_up(log, link.name, asked, now)
         if heard is none and (not is_ready or link.level < rules.refill_ms) {
           link.waiting.push((answer, asked))
         } else {
