@@ -10,11 +10,19 @@ pub type InterfaceId = Size
 // `up` has all of our answers.
 pub type Message = query([AnswerId]) | answer([u8]) | up([AnswerId])
 
+// Our answers that the line calls for.
+pub spec fn Message.asked(self) -> [AnswerId] {
+  match self {
+    :query(ours) | :up(ours) => ours
+    :answer(_) => []
+  }
+}
+
 pub data Event { time: Millis, interface: InterfaceId, message: Message }
 
 // The events borrow from the log's bytes and from the services.
 pub type Log { pub readonly interfaces: List<List<u8>>, pub readonly events: List<Event> }
-  claim is_in_order(@events)
+  claim is_in_order(@events) and ups_ask_for_all(@events)
   claim every event in @events { event.interface < @interfaces.size }
 
 pub spec fn is_in_order(events: [Event]) -> Bool {
@@ -23,11 +31,32 @@ pub spec fn is_in_order(events: [Event]) -> Bool {
   }
 }
 
+// An `up` has every answer that any line asks for.
+pub spec fn ups_ask_for_all(events: [Event]) -> Bool {
+  every event in events {
+    if event.message is :up(all) {
+      every other in events {
+        every answer in other.message.asked() { all.has(answer) }
+      }
+    }
+  }
+}
+
 pub fn Log.parse(input: [u8], offered: Services) -> Log {
+  claim if succeeds {
+    every event in result.events {
+      if event.message is :up(all) { all == offered.all }
+    }
+  }
+
   var ids = Map<List<u8>, InterfaceId>(), events = List<Event>()
   for line in lines.of(input) {
     invariant every _, id in ids { id < ids.size }
     invariant every event in events { event.interface < ids.size }
+    invariant every event in events {
+      (if event.message is :up(all) { all == offered.all })
+        and every answer in event.message.asked() { offered.all.has(answer) }
+    }
 
     var words = line.text.words()
     digits = words.next() else fail line.bad(:bad_fields)
@@ -56,6 +85,10 @@ pub fn Log.parse(input: [u8], offered: Services) -> Log {
 }
 
 fn parse_message(line: Line, kind: [u8], subject: [u8], offered: Services) -> Message {
+  claim if succeeds {
+    result is not :up(_) and every answer in result.asked() { offered.all.has(answer) }
+  }
+
   if kind == "query" {
     if subject.has('=') { fail line.bad(:bad_query) }
     :query(offered.answers_for(subject))

@@ -1,7 +1,7 @@
 // Why a plan keeps the rules.
 part of plan
 
-// A query on this interface, at this time, asked for the answer.
+// A query or an `up` on this interface, at this time, asked for the answer.
 spec fn Given.was_asked(self, answer: AnswerId, time: Int) -> Bool {
   any event in @events { event.time == time and asks_for(event, @interface, answer) }
 }
@@ -111,9 +111,17 @@ proof fn hearing_keeps_rules(plan: Plan, heard: [u8], now: Millis, given: Given,
   claim next.keeps_queries_of(plan, now, given.rate)
 }
 
+proof fn hurrying_keeps_rules(plan: Plan, now: Millis, given: Given, seen: Int) {
+  spec next = plan.hurried(now)
+
+  require plan.is_justified(given, seen), plan.has_reached(now, given.rate)
+
+  claim next.is_justified(given, seen) and next.keeps_queries_of(plan, now, given.rate)
+}
+
 spec fn Plan.covers_all(self, events: [Event], given: Given) -> Bool {
   every event in events {
-    if event.interface == given.interface and event.message is :query(ours) {
+    if event.interface == given.interface and event.message is :query(ours) | :up(ours) {
       every answer in ours { @covers(answer, event.time, given.rate) }
     }
   }
@@ -134,8 +142,13 @@ proof fn events_keep_rules(given: Given, count: Int) {
     plan = given.after_events(count - 1).after_turns(event.time - 1, given.rate)
     if event.interface == given.interface {
       match event.message {
-        :query(ours) | :up(ours) => query_keeps_rules(plan, ours, event.time, given, count - 1)
+        :query(ours) => query_keeps_rules(plan, ours, event.time, given, count - 1)
         :answer(heard) => hearing_keeps_rules(plan, heard, event.time, given, count - 1)
+        :up(ours) => {
+          query_keeps_rules(plan, ours, event.time, given, count - 1)
+          queued = plan.after_query(ours, event.time, given, count - 1)
+          hurrying_keeps_rules(queued, event.time, given, count - 1)
+        }
       }
     }
   }

@@ -154,10 +154,20 @@ pub fn Queue.hurry(edit self, now: Millis) {
   claim @is_not_ahead_of(now)
 
   @end_delays(now)
+  spec before = @slots.items()
 
   // This goes by `tickets`, since the slots may have any number of gaps, and `delayed` lacks the
   // copies that would never be ready.
   for _, ticket in @tickets {
+    invariant @slots.size == before.size and every at, slot in before {
+      @slots.items()[at] == hurried_slot(slot, now)
+        or (@slots.items()[at] == slot and slot is some(pending) and _rest.has(pending.answer))
+    }
+
+    invariant lists_ready_copies(@slots.items(), @first_ticket, @ready, now)
+    invariant are_ready(@ready, @slots.items(), @first_ticket, now)
+    invariant starts_with_copy(@ready, @slots.items(), @first_ticket)
+
     at = ticket - @first_ticket
     if @slots.get(at) is some(some(pending)) and pending.delay_ms > now - pending.asked_at {
       @slots.set(at, Pending { ..pending, delay_ms: now - pending.asked_at })
@@ -165,6 +175,7 @@ pub fn Queue.hurry(edit self, now: Millis) {
     }
   }
 
+  proof hurrying(before, @slots.items(), now)
   @delayed = Lineup.new()
 }
 

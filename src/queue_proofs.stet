@@ -86,6 +86,20 @@ spec fn lists_other_copies(
     }
 }
 
+// Each copy that could be sent at `now` is in `ready`, by its place in the queue.
+spec fn lists_ready_copies(slots: [Pending?], first_ticket: Int, ready: Lineup, now: Int) -> Bool {
+  (every place: Place {
+    if ready.has(place) {
+      place.ticket < first_ticket + slots.size and place.rank == place.ticket
+    }
+  })
+    and every at, slot in slots {
+      if slot is some(pending) and pending.heard_at is none and pending.ready_at() <= now {
+        any place: Place { place.ticket == first_ticket + at and ready.has(place) }
+      }
+    }
+}
+
 spec fn starts_with_copy(places: Lineup, slots: [Pending?], first_ticket: Int) -> Bool {
   if places.first() is some(place) { copy_for(slots, first_ticket, place.ticket) is not none }
 }
@@ -144,5 +158,19 @@ proof fn marking(slots: [Pending?], at: Int, answer: AnswerId, now: Millis) {
       == copies_in(slots).map(pending => {
         if pending.answer == answer { Pending { ..pending, heard_at: now } } else { pending }
       })
+  }
+}
+
+spec fn hurried_slot(slot: Pending?, now: Millis) -> Pending? {
+  if slot is some(pending) { pending.hurried(now) } else { none }
+}
+
+proof fn hurrying(before: [Pending?], after: [Pending?], now: Millis) {
+  require after.size == before.size,
+    every at, slot in before { after[at] == hurried_slot(slot, now) }
+  claim copies_in(after) == copies_in(before).map(pending => pending.hurried(now))
+
+  if before.size > 0 {
+    hurrying(before[..before.size - 1], after[..after.size - 1], now)
   }
 }

@@ -72,10 +72,11 @@ pub fn run(
     }
   }
 
-  // No copy is sent before its delay has passed, and no ready copy waits while there's a token.
+  // No copy is sent before its delay has passed or an `up` has ended it, and no ready copy waits
+  // while there's a token.
   claim if succeeds {
     every entry in result {
-      spec ready = rules.ready_at(entry.1, offered.delays, settings.delay_ms)
+      spec ready = rules.ready_at(entry, log.events, offered.delays, settings.delay_ms)
       rules.is_on_time(entry.1, ready, settings.rate, send_times(result, entry.0))
     }
   }
@@ -102,7 +103,7 @@ pub fn run(
     }
   }
 
-  // No query is forgotten, and nothing is announced unasked.
+  // No query or `up` is forgotten, and nothing is announced unasked.
   claim if succeeds {
     every event in log.events { rules.is_served(event, result) }
   }
@@ -156,11 +157,11 @@ proof fn plans_keep_rules(schedule: [Entry], log: Log, offered: Services, settin
   }
 
   claim every entry in schedule {
-    spec ready = rules.ready_at(entry.1, offered.delays, settings.delay_ms)
+    spec ready = rules.ready_at(entry, log.events, offered.delays, settings.delay_ms)
     rules.is_on_time(entry.1, ready, settings.rate, send_times(schedule, entry.0))
   } by {
     rules.sends_are_listed(schedule, entry.0)
-    plan.decision_is_on_time(given(log, offered, settings, entry.0), entry.1)
+    plan.decision_is_on_time(given(log, offered, settings, entry.0), entry)
   }
 
   claim every event in log.events { rules.is_served(event, schedule) } by {

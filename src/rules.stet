@@ -49,12 +49,35 @@ pub spec fn uses_all(rate: Rate, times: [Millis], now: Int) -> Bool {
   }
 }
 
-// When the decision's copy was ready, or would have been.
-pub spec fn ready_at(decision: Decision, own_delays: [Millis?], default_ms: Int) -> Int {
-  decision.asked_at + match own_delays.get(Int(decision.answer)) {
+// When the entry's copy was ready, or would have been.
+pub spec fn ready_at(entry: Entry, events: [Event], own_delays: [Millis?], default_ms: Int) -> Int {
+  (interface, decision) = entry
+  delay_ms = match own_delays.get(Int(decision.answer)) {
     some(some(own)) => own
     else => default_ms
   }
+
+  delay_ends_at(events, interface, decision.asked_at, delay_ms)
+}
+
+pub spec fn is_up(event: Event, interface: Int) -> Bool {
+  event.interface == interface and event.message is :up(_)
+}
+
+// A delay lasts its full time, or until the interface comes up if that's sooner.
+pub spec fn delay_ends_at(events: [Event], interface: Int, asked_at: Int, delay_ms: Int) -> Int {
+  claim result <= asked_at + delay_ms
+  claim every event in events {
+    if is_up(event, interface) and event.time >= asked_at { result <= event.time }
+  }
+
+  claim result == asked_at + delay_ms or any event in events {
+    is_up(event, interface) and event.time >= asked_at and event.time == result
+  }
+
+  event = events.last() else return asked_at + delay_ms
+  end = delay_ends_at(events[..events.size - 1], interface, asked_at, delay_ms)
+  if is_up(event, interface) and event.time >= asked_at { min(end, event.time) } else { end }
 }
 
 // A copy isn't sent before it's ready. From then until it's sent or canceled, the interface's
@@ -135,7 +158,7 @@ pub spec fn is_prompt_cancel(
 }
 
 pub spec fn asks_for(event: Event, interface: Int, answer: AnswerId) -> Bool {
-  event.interface == interface and event.message is :query(ours) and ours.has(answer)
+  event.interface == interface and event.message.asked().has(answer)
 }
 
 pub spec fn was_asked_for(entry: Entry, events: [Event]) -> Bool {
@@ -145,9 +168,9 @@ pub spec fn was_asked_for(entry: Entry, events: [Event]) -> Bool {
   }
 }
 
-// If the event is a query, each of our answers to it has a turn at that time or later.
+// If the event is a query or an `up`, each of our answers to it has a turn at that time or later.
 pub spec fn is_served(event: Event, schedule: [Entry]) -> Bool {
-  if event.message is :query(ours) {
+  if event.message is :query(ours) | :up(ours) {
     every answer in ours {
       any entry in schedule {
         entry.0 == event.interface
@@ -160,7 +183,7 @@ pub spec fn is_served(event: Event, schedule: [Entry]) -> Bool {
 
 // The event asks for an answer that no other host gave, in the window before it or ever after.
 pub spec fn needs_send(event: Event, events: [Event], answers: [List<u8>], window_ms: Int) -> Bool {
-  event.message is :query(ours) and any answer in ours {
+  any answer in event.message.asked() {
     every other in events {
       not (answers.get(Int(answer)) is some(bytes)
         and is_hearing(other, event.interface, bytes)

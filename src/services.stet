@@ -92,12 +92,14 @@ pub fn Services.answers_for(self, service: [u8]) -> [AnswerId] {
     Int(id) < @answers.size and service_of(@answers[id]) == service
   }
 
+  claim every id in result { @all.has(id) }
   claim every index, answer in @answers {
     if service_of(answer) == service {
       any id in result { Int(id) == index }
     }
   }
 
+  prove every id in @by_service.get(service) else [] { @all[Int(id)] == id }
   @by_service.get(service) else []
 }
 
