@@ -1,6 +1,6 @@
 // What one interface should do with a log, said plainly, with no suppression set and no heap.
 // `replay.run` is proved to do just this. None of it is compiled.
-part plan_proofs, timing_proofs
+part copy_proofs, plan_proofs, timing_proofs
 
 import ./bucket { Millis, Rate }
 import ./log { Event, is_in_order, ups_ask_for_all }

@@ -112,6 +112,13 @@ pub fn run(
     every entry in result { rules.was_asked_for(entry, log.events) }
   }
 
+  // Two copies of one answer never wait on an interface together, or leave in one millisecond.
+  claim if succeeds {
+    every interface in 0..log.interfaces.size {
+      rules.never_overlap(decisions_on(result, interface))
+    }
+  }
+
   // A copy that could be canceled never gets the replay refused.
   claim if fails {
     any event in log.events {
@@ -162,6 +169,12 @@ proof fn plans_keep_rules(schedule: [Entry], log: Log, offered: Services, settin
   } by {
     rules.sends_are_listed(schedule, entry.0)
     plan.decision_is_on_time(given(log, offered, settings, entry.0), entry)
+  }
+
+  claim every interface in 0..log.interfaces.size {
+    rules.never_overlap(decisions_on(schedule, interface))
+  } by {
+    plan.copies_never_overlap(given(log, offered, settings, interface))
   }
 
   claim every event in log.events { rules.is_served(event, schedule) } by {

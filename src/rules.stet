@@ -181,6 +181,17 @@ pub spec fn is_served(event: Event, schedule: [Entry]) -> Bool {
   }
 }
 
+// Each copy of an answer was asked for in a later millisecond than the one before it left in.
+pub spec fn never_overlap(decisions: [Decision]) -> Bool {
+  every later in 0..decisions.size {
+    every earlier in 0..later {
+      if decisions[earlier].answer == decisions[later].answer {
+        decisions[earlier].time < decisions[later].asked_at
+      }
+    }
+  }
+}
+
 // The event asks for an answer that no other host gave, in the window before it or ever after.
 pub spec fn needs_send(event: Event, events: [Event], answers: [List<u8>], window_ms: Int) -> Bool {
   any answer in event.message.asked() {
