@@ -1,12 +1,12 @@
 // What one interface should do with a log, said plainly, with no suppression set and no heap.
 // `replay.run` is proved to do just this. None of it is compiled.
-part copy_proofs, plan_proofs, timing_proofs
+part copy_proofs, isolation_proofs, plan_proofs, timing_proofs
 
 import ./bucket { Millis, Rate }
 import ./log { Event, is_in_order, ups_ask_for_all }
 import ./outbox { Decision, Outcome }
 import ./queue { Pending, first_ready_at }
-import ./rules { Entry, asks_for, decisions_on, is_up, last_heard, times_sent, uses_all }
+import ./rules { Entry, asks_for, decisions_on, events_on, is_up, last_heard, times_sent, uses_all }
 import ./services { AnswerId }
 
 // All that an interface's decisions depend on.

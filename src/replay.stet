@@ -202,6 +202,29 @@ pub proof fn designs_agree(
   }
 }
 
+// Whatever `up`s or other lines the other interfaces have, an interface's decisions are the same.
+pub proof fn interfaces_are_isolated(
+  log: Log,
+  other_log: Log,
+  interface: InterfaceId,
+  offered: Services,
+  settings: Settings,
+  design: Design,
+  key: SecretKey,
+) {
+  require interface < log.interfaces.size, interface < other_log.interfaces.size
+  require rules.events_on(log.events, interface) == rules.events_on(other_log.events, interface)
+  claim if run(log, offered, settings, design, key) returns schedule
+      and run(other_log, offered, settings, design, key) returns other {
+    decisions_on(schedule, interface) == decisions_on(other, interface)
+  }
+
+  plan.plans_are_alike(
+    given(log, offered, settings, interface),
+    given(other_log, offered, settings, interface),
+  )
+}
+
 fn run_with(
   log: Log,
   offered: Services,

@@ -24,6 +24,10 @@ pub spec fn decisions_on(schedule: [Entry], interface: Int) -> [Decision] {
   schedule.filter(entry => entry.0 == interface).map(entry => entry.1)
 }
 
+pub spec fn events_on(events: [Event], interface: Int) -> [Event] {
+  events.filter(event => event.interface == interface)
+}
+
 pub spec fn send_times(schedule: [Entry], interface: Int) -> [Millis] {
   schedule
     .filter(entry => entry.0 == interface and entry.1.outcome is :sent)
