@@ -44,19 +44,11 @@ proof fn queries_are_alike(
   if ours.last() is some(answer) {
     queries_are_alike(plan, ours[..ours.size - 1], now, a, b, a_seen, b_seen)
     if a.answers.get(Int(answer)) is some(bytes) {
+      // Both last hearings are that of the interface's own lines.
       hears_own_lines(a.events[..a_seen], a.interface, bytes, now)
       hears_own_lines(b.events[..b_seen], a.interface, bytes, now)
     }
   }
-}
-
-proof fn one_more_line(events: [Event], count: Int, interface: Int) {
-  require 0 < count <= events.size
-
-  spec last = events[count - 1]
-  spec earlier = events_on(events[..count - 1], interface)
-  claim events_on(events[..count], interface)
-    == if last.interface == interface { earlier + [last] } else { earlier }
 }
 
 proof fn events_are_alike(a: Given, b: Given, a_count: Int, b_count: Int, through: Int) {
@@ -68,8 +60,6 @@ proof fn events_are_alike(a: Given, b: Given, a_count: Int, b_count: Int, throug
   claim a.after_events(a_count).after_turns(through, a.rate)
     == b.after_events(b_count).after_turns(through, a.rate)
 
-  if a_count > 0 { one_more_line(a.events, a_count, a.interface) }
-  if b_count > 0 { one_more_line(b.events, b_count, a.interface) }
   if a.events.get(a_count - 1) is some(last) and last.interface != a.interface {
     events_are_alike(a, b, a_count - 1, b_count, through)
     turns_resume(a.after_events(a_count - 1), last.time - 1, through, a.rate)
@@ -77,7 +67,6 @@ proof fn events_are_alike(a: Given, b: Given, a_count: Int, b_count: Int, throug
     events_are_alike(a, b, a_count, b_count - 1, through)
     turns_resume(b.after_events(b_count - 1), last.time - 1, through, a.rate)
   } else if a.events.get(a_count - 1) is some(last) {
-    prove b_count > 0 and b.events[b_count - 1] == last
     events_are_alike(a, b, a_count - 1, b_count - 1, last.time - 1)
     plan = a.after_events(a_count - 1).after_turns(last.time - 1, a.rate)
     queries_are_alike(plan, last.message.asked(), last.time, a, b, a_count - 1, b_count - 1)

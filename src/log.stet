@@ -43,6 +43,7 @@ pub spec fn ups_ask_for_all(events: [Event]) -> Bool {
 }
 
 pub fn Log.parse(input: [u8], offered: Services) -> Log {
+  // An `up` has each of our answers once, in the order of the services file.
   claim if succeeds {
     every event in result.events {
       if event.message is :up(all) { all == offered.all }

@@ -165,8 +165,6 @@ pub fn Queue.hurry(edit self, now: Millis) {
     }
 
     invariant lists_ready_copies(@slots.items(), @first_ticket, @ready, now)
-    invariant are_ready(@ready, @slots.items(), @first_ticket, now)
-    invariant starts_with_copy(@ready, @slots.items(), @first_ticket)
 
     at = ticket - @first_ticket
     if @slots.get(at) is some(some(pending)) and pending.delay_ms > now - pending.asked_at {

@@ -177,6 +177,7 @@ fn Scheduler.hurry(edit self, interface: InterfaceId, now: Millis) {
 
   was_due = @outboxes[interface].next_turn()
   @outboxes[interface].hurry(now)
+  prove @is_awaiting_turn(interface, now, old self)
   @add_turn(interface, was_due)
 }
 

@@ -93,8 +93,7 @@ spec fn Plan.has(self, answer: AnswerId) -> Bool {
   any pending in @waiting { pending.answer == answer }
 }
 
-// If the interface has already come up at `now`, a query then makes no copy, which would be
-// delayed.
+// After an `up` at `now` every answer is waiting, so a query then can't make a delayed copy.
 spec fn Plan.has_all_if_up(self, now: Int, given: Given, seen: Int) -> Bool {
   every at, event in given.events {
     if at < seen and is_up(event, given.interface) and event.time >= now {
@@ -152,12 +151,6 @@ proof fn hurrying_is_on_time(plan: Plan, now: Millis, given: Given, seen: Int) {
   waiting_is_on_time(plan, now, given, seen)
 }
 
-proof fn other_line_ends_nothing(plan: Plan, given: Given, seen: Int) {
-  require plan.is_on_time(given, seen)
-  require given.events.get(seen) is some(event) and not is_up(event, given.interface)
-  claim plan.is_on_time(given, seen + 1)
-}
-
 proof fn events_are_on_time(given: Given, count: Int) {
   spec next = given.after_events(count)
   spec now = if count == 0 { 0 } else { given.events[count - 1].time }
@@ -183,8 +176,6 @@ proof fn events_are_on_time(given: Given, count: Int) {
         }
       }
     }
-
-    if not is_up(given.events[seen], given.interface) { other_line_ends_nothing(next, given, seen) }
   }
 }
 
