@@ -29,9 +29,9 @@
 - A copy is canceled in the first millisecond in which it's waiting and its answer has been heard
   within the window, both ends included. That's the time of its query or of the hearing, even with
   `--window-ms 0`. Its delay, its place in the queue and the bucket's tokens make no difference.
-- A copy is ready from its asked time plus its delay, or from an `up` if that's sooner. Until then it
-  keeps its place in the queue, neither uses nor reserves a token, and holds up no other copy. Later
-  queries join it, and move neither its asked time nor its ready time.
+- A copy is ready from its asked time plus its delay, or from an `up` if that's sooner. Until then
+  it keeps its place in the queue, neither uses nor reserves a token, and holds up no other copy.
+  Later queries join it, and move neither its asked time nor its ready time.
 - A canceled copy uses no token, and leaves the queue. Its line gives the latest hearing. A query in
   a later millisecond makes a new copy, at the back of the queue and with its own asked time.
 - All the lines of one millisecond are taken in before anything is decided in it. So a query joins a
@@ -49,6 +49,8 @@
 - What we send doesn't count as heard, so a repeated query gets a repeated answer.
 - The log's format is the one in README.md. Every answer in it counts as another host's, so a
   recording has to leave out our own.
+- A line of no known kind is refused with a message that names only `query` and `answer`, since a
+  log with no `up` has to keep its results.
 - A log whose times go backward is refused, since sorting it could hide a clock that was reset.
 - A last line with no line end is accepted.
 - An answer's own delay, even 0, is used in place of `--delay-ms`.

@@ -8,8 +8,12 @@ A query queues each of our answers for that service on its interface, unless a c
 waiting there. A copy is canceled as soon as another host has given the identical answer on that
 interface: while the copy waits, or within the window before its query. A copy is ready once its
 delay has passed, which gives another host time to answer first. Whenever the interface's token
-bucket holds a token, the ready copy that was queued first is sent, and uses it. NOTES.md has the
-finer rules.
+bucket holds a token, the ready copy that was queued first is sent, and uses it.
+
+When an interface comes up, all of our answers are queued there with no delay, and the copies that
+were already waiting stop waiting for theirs. **Each still needs a token, and is still canceled if
+another host gave it.** So with more answers than the bucket has tokens, the rest follow at the
+refill rate. NOTES.md has the finer rules.
 
 ## Running it
 
@@ -37,7 +41,7 @@ names, to show what a delay saves and costs:
     6 sent, 1 canceled
 
 `repeated` counts the sends after which the identical answer was heard on that interface, at most
-one window later. `longest-wait` is the longest time from a copy's query to its send.
+one window later. `longest-wait` is the longest time from a copy's query or `up` to its send.
 
 `compare` times whole replays, without the reading and printing:
 
@@ -71,10 +75,11 @@ The services file has one of our answers on each line, with or without a delay o
     SERVICE=DETAILS
     SERVICE=DETAILS delay N
 
-The log, which is `-` for standard input, has two kinds of line, in order of time:
+The log, which is `-` for standard input, has three kinds of line, in order of time:
 
     TIME INTERFACE query SERVICE
     TIME INTERFACE answer SERVICE=DETAILS
+    TIME INTERFACE up
 
 TIME and N are whole milliseconds. Names and answers are compared byte for byte. Both files may have
 blank lines, and comment lines that begin with `#`. Lines end in LF or CR LF.
@@ -86,14 +91,18 @@ That query or answer is taken for a different one.
 **Proved,** of the whole schedule, for every log and setting and with either design (`run` in
 src/replay.stet):
 - A copy is never sent if its answer was heard on that interface while it waited, or within the
-  window before its query. It's canceled only if it was, in the first millisecond that it could be,
-  and the hearing that's given is the latest.
-- No copy is sent before its delay has passed: its answer's own, or else `--delay-ms`. In every
-  millisecond in which a ready copy is left waiting, one more send would break the next rule.
+  window before its query or `up`. It's canceled only if it was, in the first millisecond that it
+  could be, and the hearing that's given is the latest.
+- No copy is sent before it's ready. That's when its delay has passed (its answer's own, or else
+  `--delay-ms`), or at the first `up` on its interface from its asked time on, if that's sooner. In
+  every millisecond in which a ready copy is left waiting, one more send would break the next rule.
 - Over any stretch of time, an interface sends at most one bucketful, plus one answer for each
   refill time.
-- Each of a query's answers is sent or canceled, no earlier than the query, and nothing is announced
-  that wasn't asked for.
+- Each of the answers to a query or an `up` is sent or canceled, no earlier than that line, and
+  nothing else is announced.
+- Two copies of one answer never wait on an interface together, or leave it in one millisecond.
+- An interface's decisions don't depend on the `up`s, or any other lines, of the other interfaces.
+  That's proved of any two logs that aren't refused, and that name as many interfaces before it.
 - Each interface makes exactly the decisions of a plain description, src/plan.stet: whenever the
   bucket holds a token, the ready copy that was queued first is sent, unless it's canceled.
   Decisions are listed by time, then by interface, and then in the order of the queue.
@@ -105,7 +114,7 @@ src/replay.stet):
 - An answer is sent only when the bucket holds a token, and it uses exactly one. A canceled answer
   uses none. A bucket never holds more than its capacity.
 - A log that's accepted is in order of time. Looking up a service gives all of the answers that were
-  read for it, and no others.
+  read for it, and no others. An `up` has every answer that was read, once and in that order.
 - `summary` makes the replay that `replay` would, with the settings that were read. Its four numbers
   for each interface are exactly those of that schedule and log.
 - `--set` runs the design that it names. `compare` checks one design against the other, and puts
@@ -124,7 +133,8 @@ printed. They say nothing about a run that panics or runs out of memory.
   byte-order marks.
 - That no input makes it panic.
 - That both sets drop old answers, so that their size follows the window and not the log.
-- That canceling from a long queue is quick, and so is sending past copies that aren't ready.
+- That canceling from a long queue is quick, and so are sending past copies that aren't ready and
+  ending their delays.
 - The rest of `compare`'s table, such as its baseline and its rates.
 
 **Checked at run time:** `compare` still replays its log with both designs first, and stops with a

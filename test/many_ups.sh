@@ -1,6 +1,6 @@
 #!/bin/sh
 # One copy waits for a token while 300,000 others are canceled behind it, and each leaves a gap in
-# the queue. An `up` comes with each. That takes a second, but far longer if it goes through the gaps.
+# the queue. An `up` comes with each. That takes a second, but far longer if it visits the gaps.
 set -eu
 
 printf 's=1\ns=2\nheard=1\n' > ours
