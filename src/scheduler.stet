@@ -179,6 +179,12 @@ fn Scheduler.hurry(edit self, interface: InterfaceId, now: Millis) {
   @outboxes[interface].hurry(now)
   prove @is_awaiting_turn(interface, now, old self)
   @add_turn(interface, was_due)
+
+  // These steps keep the proof quick.
+  prove every turn in (old @turns).items() { @turns.items().has(turn) }
+  prove every turn in @turns.items() { turn.time >= now and turn.interface < @outboxes.size }
+  prove has_each_turn(@turns.items(), @outboxes)
+  prove @keeps_buckets()
 }
 
 // Gives the interface a new turn, unless the one that it has is still at the right time.
