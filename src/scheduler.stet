@@ -165,7 +165,14 @@ fn Scheduler.hear(edit self, interface: InterfaceId, heard: [u8], now: Millis) {
   if not outbox.is_empty() and @offered.id_of(heard) is some(answer) and outbox.has(answer) {
     was_due = outbox.next_turn()
     outbox.hear(answer, now)
+    prove @is_awaiting_turn(interface, now, old self)
     @add_turn(interface, was_due)
+
+    // These steps keep the proof quick.
+    prove every turn in (old @turns).items() { @turns.items().has(turn) }
+    prove every turn in @turns.items() { turn.time >= now and turn.interface < @outboxes.size }
+    prove has_each_turn(@turns.items(), @outboxes)
+    prove @keeps_buckets()
   }
 }
 
