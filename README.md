@@ -88,24 +88,28 @@ The last line needs no line end, so **a log that's cut off inside its last word 
 That query or answer is taken for a different one.
 
 ## What's checked
+The proofs of the schedule begin after the files and options have been read, and stop before it's
+printed. No proof covers a run that panics or runs out of memory.
+
 **Proved,** of the whole schedule, for every log and setting and with either design (`run` in
 src/replay.stet):
 - A copy is never sent if its answer was heard on that interface while it waited, or within the
-  window before its query or `up`. It's canceled only if it was, in the first millisecond that it
-  could be, and the hearing that's given is the latest.
+  window before its query or `up`. Nothing else cancels a copy.
+- A copy is canceled as early as it can be, and its `heard` time is the latest hearing up to then.
 - No copy is sent before it's ready. That's when its delay has passed (its answer's own, or else
-  `--delay-ms`), or at the first `up` on its interface from its asked time on, if that's sooner. In
-  every millisecond in which a ready copy is left waiting, one more send would break the next rule.
+  `--delay-ms`), or sooner if its interface comes up while it waits.
+- A ready copy is left waiting only while its interface's bucket is empty.
 - Over any stretch of time, an interface sends at most one bucketful, plus one answer for each
   refill time.
 - Each of the answers to a query or an `up` is sent or canceled, no earlier than that line, and
   nothing else is announced.
 - Two copies of one answer never wait on an interface together, or leave it in one millisecond.
-- An interface's decisions don't depend on the `up`s, or any other lines, of the other interfaces.
-  That's proved of any two logs that aren't refused, and that name as many interfaces before it.
-- Each interface makes exactly the decisions of a plain description, src/plan.stet: whenever the
-  bucket holds a token, the ready copy that was queued first is sent, unless it's canceled.
-  Decisions are listed by time, then by interface, and then in the order of the queue.
+- Changing the `up`s or other lines of one interface changes no decision on another, unless the log
+  is then refused. If the change alters the order in which the log first names its interfaces, this
+  is only tested.
+- Whenever the bucket holds a token, the ready copy that was queued first is sent, unless it's
+  canceled. Each interface makes exactly the decisions that src/plan.stet describes.
+- Decisions are listed by time, then by interface, and then in the order of the queue.
 - The sorted list and the hash table give the same schedule, whatever the key.
 - A replay always ends. Once a log has been read, it's refused only if a copy that no hearing
   cancels would have to wait past the latest time, and then both designs refuse it.
@@ -113,8 +117,9 @@ src/replay.stet):
 **Proved,** of the parts:
 - An answer is sent only when the bucket holds a token, and it uses exactly one. A canceled answer
   uses none. A bucket never holds more than its capacity.
-- A log that's accepted is in order of time. Looking up a service gives all of the answers that were
-  read for it, and no others. An `up` has every answer that was read, once and in that order.
+- A log that's accepted is in order of time.
+- Looking up a service gives all of our answers for it, and no others. An `up` asks for each of our
+  answers once.
 - `summary` makes the replay that `replay` would, with the settings that were read. Its four numbers
   for each interface are exactly those of that schedule and log.
 - `--set` runs the design that it names. `compare` checks one design against the other, and puts
@@ -122,13 +127,12 @@ src/replay.stet):
   read.
 - Every hash table is keyed with random bytes that were drawn in that run.
 
-The proofs of the schedule start from the events and settings that were read, and stop before it's
-printed. They say nothing about a run that panics or runs out of memory.
-
 **Only tested:**
 - Reading the files, their delays and the options, the defaults, and printing the report or the
   summary. Both commands are compared with a slow model on generated logs, and each decision on a
   log of a million lines is checked separately.
+- That a `query` line asks for the answers of the service that it names, and that a query or an `up`
+  queues its answers in the order of the services file.
 - That a file is read in full or refused, whether it has other line ends, is in UTF-16 or has
   byte-order marks.
 - That no input makes it panic.
