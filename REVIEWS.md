@@ -36,3 +36,41 @@ README.md or NOTES.md names each of these gaps, or one like it. Each could still
    with the hash table. Should it show progress, or run fewer rounds?
 6. **A mistyped `up` gets a message that doesn't mention `up`.** For `0 e UP` or `0 up`, it says that
    it expected a `query` or an `answer`, so a user may think that `up` isn't supported.
+
+## 2027-01-07, a second look at the same code (4e16f4e)
+**No bug was found.** This review looked where the one above didn't, and its six gaps still stand.
+
+### What was tried
+- 6,000 random logs against the build from before `up` (398d80f), half of them with damaged bytes.
+  Output, messages and exit codes matched, unless the damage had made `up` a line's third word.
+- 500 logs of up to 3,000 lines, 12 interfaces and 300 answers. Doubling every line, keeping only one
+  interface's lines, or moving to today's epoch time changed no decision. Each of the 256 bytes was
+  also tried inside an answer and at its end.
+- Signals while reading, timing and printing; input or a reader that stalls for two minutes;
+  nonblocking pipes, a terminal, a reset socket and closed input; a limit on the output's size; piping
+  the report back in; options that are repeated, or come before the command.
+- `compare`'s figures. Its gap between the designs (0.23 s) matches that of separate runs, and on a
+  log of queries alone it puts them within 11% of each other.
+- A log of 4.4 GB, from a file and from a pipe; 100,000 interfaces with long delays; answers that share
+  their first 400 bytes; a burst of a million answers, and then a quiet network.
+
+### For the owner to decide
+1. **A block of zeros in the middle of a log can lose lines, with exit code 0.** A crash can leave one.
+   NOTES.md allows zeros in what other hosts sent, but README.md warns only of a log's cut end.
+   - `0 e answer b=1`, `5 e answer a=1`, `9 e answer b=2`, `10 e query a` cancels our `a=1`. If the
+     bytes between `b=1` and the `2` of `b=2` are zeroed, line ends included, `a=1` is sent.
+   - Each of 162 inner blocks of 4 KB in `examples/busy_log.sh 20000 2000` was zeroed in turn. 31 of
+     those logs were accepted, and 26 gave a different summary. 7 listed an interface that doesn't
+     exist, with the zeros in its name.
+
+   Should a zero byte in an interface's name, or a long run of them anywhere, be refused?
+2. **A no-break space in the services file silently becomes part of the answer.** Text that's pasted
+   from a web page can have one (U+00A0). With one after `a=1`, hearing `a=1` never cancels our copy.
+   With two in place of the spaces in `a=1 delay 50`, the whole line is the answer, and it has no
+   delay. Both follow from comparing byte for byte. Should it be refused, as a stray byte-order mark is?
+3. **The whole schedule is held in memory, even for `summary`,** though README.md mentions only the log.
+   It takes about 40 bytes for each decision. With 100 answers for one service, a million queries that
+   are 20 seconds apart (21 MB) take 4 GB. Do real logs lead to that many decisions?
+4. **A query or an `up` takes time for answers that are already waiting,** as NOTES.md says. With
+   10,000 answers for one service, a million queries in 1,000 seconds take 12 s, and as many ups take
+   37 s, for just 15,004 sends. Does any device offer that many?
