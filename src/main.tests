@@ -564,6 +564,21 @@ test "an answer of ours isn't lost to bytes that an editor doesn't show" with sc
   })
 }
 
+test "a log with zeros in what another host sent is refused" with scenarios {
+  zeros = "\u{0}".repeat(29)
+  (command, ours, input, line_number) = each(
+    ("replay", "a=1\n", "# a capture\n0 e answer b=1{zeros}2\n10 e query a\n", 2),
+    ("summary", "print=1\n", "0 eth0 up\n\n5 eth0 query print\u{0}\n4 eth0 up\n", 3),
+  )
+  with_tool(() => {
+    write_file("one", ours)
+    expect run_command("{command} one -", input: input) == CommandResult {
+      exit_code: 1,
+      stderr: "suppressor: -: line {line_number}: there's a zero byte or a stray byte-order mark\n",
+    }
+  })
+}
+
 test "a missing file exits with 2" with scenarios {
   with_tool(() => {
     expect run_command("replay ours x")
