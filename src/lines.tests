@@ -71,3 +71,45 @@ test "no query is lost to the way that its log was saved" (layout: Layout) {
   expect log.events.map(event => Int(event.time)) == layout.content_positions()
   expect log.events.all(event => event.message == :query(offered.answers_for("scan")))
 }
+
+// Between them, these have every part of both formats.
+const sample_services = "\u{feff}# ours\r\na=1\n\n\tb=2 delay 50 \r\nc=3"
+
+const sample_log =
+  "\u{feff}# a capture\r\n0 e answer b=1\n\n5 e up \r\n 9\tf query a\n9 e answer a=1"
+
+// Returns the file with a block zeroed, and the line on which that block starts.
+fn zeroed(file: [u8], start: Int, size: Int) -> (List<u8>, Int) {
+  var damaged = copy file
+  damaged[start..min(start + size, file.size)].fill(0)
+  (damaged, file[..start].count(byte => byte == '\n') + 1)
+}
+
+test "a services file is refused at its first zero, wherever a block of them falls" {
+  expect Services.parse(sample_services).answers.size == 3
+  for start in 0..sample_services.size {
+    for size in 1..=sample_services.size {
+      (file, number) = zeroed(sample_services, start, size)
+      expect Services.parse(file) fails BadLine { number, problem: :hidden_bytes }
+    }
+  }
+}
+
+test "a log is refused at its first zero, wherever a block of them falls" {
+  offered = Services.parse(sample_services)
+  expect Log.parse(sample_log, offered).events.size == 4
+  for start in 0..sample_log.size {
+    for size in 1..=sample_log.size {
+      (file, number) = zeroed(sample_log, start, size)
+      expect Log.parse(file, offered) fails BadLine { number, problem: :hidden_bytes }
+    }
+  }
+}
+
+test "a mistake before the first zero is the one that's reported" {
+  expect Services.parse("a=1\nb\nc=\u{0}\n") fails BadLine { number: 2, problem: :bad_answer }
+  expect Log.parse("5 e up\n4 e up\n\u{0}", Services.parse("")) fails BadLine {
+    number: 2,
+    problem: :out_of_order,
+  }
+}

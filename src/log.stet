@@ -43,6 +43,8 @@ pub spec fn ups_ask_for_all(events: [Event]) -> Bool {
 }
 
 pub fn Log.parse(input: [u8], offered: Services) -> Log {
+  claim if input.has(0) { fails }
+
   // An `up` has each of our answers once, in the order of the services file.
   claim if succeeds {
     every event in result.events {

@@ -47,6 +47,8 @@ pub fn service_of(answer: [u8]) -> [u8]? {
 
 // Reads a services file, which has one answer on each line.
 pub fn Services.parse(input: [u8]) -> Services {
+  claim if input.has(0) { fails }
+
   var services = Services { answers: [], delays: [], all: [], by_service: Map(), ids: Map() }
   for line in lines.of(input) {
     invariant is_index(services.by_service, services.answers)
