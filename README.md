@@ -84,6 +84,9 @@ The log, which is `-` for standard input, has three kinds of line, in order of t
 TIME and N are whole milliseconds. Names and answers are compared byte for byte. Both files may have
 blank lines, and comment lines that begin with `#`. Lines end in LF or CR LF.
 
+A zero byte anywhere in either file is a mistake, even in what another host sent, since a crash can
+leave zeros in place of whole lines.
+
 The last line needs no line end, so **a log that's cut off inside its last word can't be noticed.**
 That query or answer is taken for a different one.
 
@@ -118,6 +121,7 @@ src/replay.stet):
 - An answer is sent only when the bucket holds a token, and it uses exactly one. A canceled answer
   uses none. A bucket never holds more than its capacity.
 - A log that's accepted is in order of time.
+- Reading either file fails if it has a zero byte.
 - Looking up a service gives all of our answers for it, and no others. An `up` asks for each of our
   answers once.
 - `summary` makes the replay that `replay` would, with the settings that were read. Its four numbers

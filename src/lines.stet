@@ -25,31 +25,38 @@ pub data Line { number: Int, text: [u8] }
 
 pub fn Line.bad(self, problem: Problem) -> BadLine { BadLine { number: @number, problem } }
 
-// An editor doesn't show these bytes. They're a sign of UTF-16, or of files that were joined.
-pub fn Line.refuse_hidden_bytes(self) {
-  if @text.has(0) or @text.contains(byte_order_mark) { fail @bad(:hidden_bytes) }
+// An editor doesn't show the mark. It's a sign of files that were joined.
+pub fn Line.refuse_stray_mark(self) {
+  if @text.contains(byte_order_mark) { fail @bad(:hidden_bytes) }
 }
 
-// Goes through the lines, trimmed, apart from blank ones and those that begin with #.
-pub type Lines { rest: [u8]?, number: Int = 0 }
+// Goes through the lines, trimmed, apart from blank ones and those that begin with #. It fails at
+// the first line with a zero byte, which is a sign of UTF-16, or of lines that a crash wiped out.
+pub type Lines { rest: [u8]?, stops_at_zero: Bool, number: Int = 0 }
+  claim if @stops_at_zero { @rest is not none }
 
 pub fn of(input: [u8]) -> Lines {
-  Lines { rest: input.strip_prefix(byte_order_mark) else input }
+  (text, after_zero) = input.cut(0)
+  Lines {
+    rest: text.strip_prefix(byte_order_mark) else text,
+    stops_at_zero: after_zero is not none,
+  }
 }
 
 pub Lines is Iterator {
   fn next(edit self) -> Line? fails BadLine {
     loop {
       (whole, rest) = (try @rest).cut('\n')
-      @rest = rest
       @number += 1
       line = Line { number: @number, text: whole.trim() }
+      if rest is none and @stops_at_zero { fail line.bad(:hidden_bytes) }
+      @rest = rest
       if line.text.is_empty() { continue }
       if line.text[0] != '#' { return line }
 
       // The comment would hide the lines that were meant to come after it.
       if line.text.has('\r') { fail line.bad(:lone_cr) }
-      line.refuse_hidden_bytes()
+      line.refuse_stray_mark()
     }
   }
 }

@@ -31,7 +31,7 @@ test "another host's answer needn't be UTF-8" {
 }
 
 test "another host's odd bytes don't spoil the log" {
-  expect events("1 eth0 answer print=\u{0}\u{feff}\n2 eth0 query \u{0}\u{feff}").size == 2
+  expect events("1 eth0 answer print=\u{1}\u{feff}\n2 eth0 query \u{1}\u{feff}").size == 2
 }
 
 test "a comment can't hide the first line of a log that was joined on" {

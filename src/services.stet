@@ -54,7 +54,7 @@ pub fn Services.parse(input: [u8]) -> Services {
     invariant is_index(services.by_service, services.answers)
     invariant has_each_id(services.ids, services.answers)
 
-    line.refuse_hidden_bytes()
+    line.refuse_stray_mark()
     (answer, delay_ms) = parse_line(line)
     service = service_of(answer) else fail line.bad(:bad_answer)
     if services.ids.get(answer) is some(listed) {
