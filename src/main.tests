@@ -579,6 +579,36 @@ test "a log with zeros in what another host sent is refused" with scenarios {
   })
 }
 
+test "a character that doesn't show is refused in our answer or an interface's name"
+    with scenarios {
+  (command, ours, input, place, character) = each(
+    ("replay", "a=1\u{a0}\n", "0 e answer a=1\n0 e query a\n", "one: line 1", "U+00A0"),
+    ("replay", "b=1\na=1\u{a0}delay\u{a0}50\n", "0 eth0 query a\n", "one: line 2", "U+00A0"),
+    ("summary", "a=1\n", "0 eth0 query a\n0 \u{feff}eth0 query a\n", "-: line 2", "U+FEFF"),
+    ("compare", "a=1\n", "0 \u{1b}[2Jeth0 up\n", "-: line 1", "U+001B"),
+  )
+  with_tool(() => {
+    write_file("one", ours)
+    expect run_command("{command} one -", input: input) == CommandResult {
+      exit_code: 1,
+      stderr: "suppressor: {place}: there's a character that doesn't show, {character}\n",
+    }
+  })
+}
+
+test "a comment or another host may have such characters, and a name may have others"
+    with scenarios {
+  input = "0 réseau answer a=voilà\u{a0}\n0 réseau answer b=1\u{200c}2\n"
+    + "1 réseau query \u{1b}\u{feff}a\n2 réseau up\n"
+  with_tool(() => {
+    write_file("two", "# pasted\u{a0}here\na=voilà\nb=1\u{200c}2\n")
+    expect run_command("replay two -", input: input) == CommandResult {
+      stdout: "2 réseau sent a=voilà asked 2\n2 réseau canceled b=1\u{200c}2 asked 2 heard 0\n",
+      stderr: "1 sent, 1 canceled\n",
+    }
+  })
+}
+
 test "a missing file exits with 2" with scenarios {
   with_tool(() => {
     expect run_command("replay ours x")
