@@ -1,6 +1,7 @@
 // A recorded log of each interface's queries and answers, and of when it came up.
 import ./bucket { Millis }
 import ./lines { Line }
+import ./names
 import ./services { AnswerId, Services }
 
 // Interfaces are numbered in the order that the log first names them.
@@ -24,6 +25,7 @@ pub data Event { time: Millis, interface: InterfaceId, message: Message }
 pub type Log { pub readonly interfaces: List<List<u8>>, pub readonly events: List<Event> }
   claim is_in_order(@events) and ups_ask_for_all(@events)
   claim every event in @events { event.interface < @interfaces.size }
+  claim every name in @interfaces { names.is_visible(name) }
 
 pub spec fn is_in_order(events: [Event]) -> Bool {
   every later in 0..events.size {

@@ -1,6 +1,7 @@
 // The services that we offer, and our answers for each.
 import ./bucket { Millis }
 import ./lines { Line }
+import ./names
 
 pub type AnswerId = index of Services.answers
 
@@ -16,6 +17,7 @@ pub type Services {
   claim @all.size == @answers.size and every index, id in @all { Int(id) == index }
   claim is_index(@by_service, @answers)
   claim has_each_id(@ids, @answers)
+  claim every answer in @answers { names.is_visible(answer) }
 
 spec fn has_each_id(ids: Map<List<u8>, AnswerId>, answers: [List<u8>]) -> Bool {
   (every answer, id in ids { Int(id) < answers.size and answers[Int(id)] == answer })
