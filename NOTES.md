@@ -25,6 +25,7 @@
 11. Two copies of one answer never wait on the same interface.
 12. A log with no `up` line gives the results that it would if there were no such kind of line.
 13. No file with a zero byte is accepted.
+14. No answer or interface name in a report has one of the characters that README.md lists.
 
 ## Other rules
 - A copy is canceled in the first millisecond in which it's waiting and its answer has been heard
@@ -58,8 +59,8 @@
 - An answer that's listed twice in the services file is offered once. The later line is refused if
   the two give different delays, or only one gives a delay. `delay 5` and `delay 05` are the same.
 - In `summary`, a send counts as repeated once at most, but one hearing can repeat several sends.
-- A file may begin with a UTF-8 byte-order mark. One of our answers or a comment is refused if it
-  has a later mark or a CR inside it. What other hosts sent may have marks.
+- A file may begin with a UTF-8 byte-order mark. A comment, or any line of the services file, is
+  refused if it has a later mark or a CR inside it. What other hosts sent may have marks.
 - The replay goes on past the log's last line, until nothing is pending.
 - Times are whole milliseconds from 0 to 2^63 - 1. A replay that would have to send a copy later is
   refused, whether for its delay or for a token. A copy that's canceled by then doesn't count,

@@ -87,6 +87,12 @@ blank lines, and comment lines that begin with `#`. Lines end in LF or CR LF.
 A zero byte anywhere in either file is a mistake, even in what another host sent, since a crash can
 leave zeros in place of whole lines.
 
+These characters don't show, so in UTF-8 they're a mistake in one of our answers or in an
+interface's name: U+0001 to U+001F, U+007F to U+00A0, U+1680, U+2000 to U+200B, U+2028, U+2029,
+U+202F, U+205F, U+2060, U+3000 and U+FEFF. The message gives the character. Tabs, form feeds and CRs
+separate words, as spaces do. **Other lookalikes aren't noticed,** such as a Cyrillic letter in place
+of a Latin one, or U+200C. They make a different name, and so do bytes that aren't UTF-8.
+
 The last line needs no line end, so **a log that's cut off inside its last word can't be noticed.**
 That query or answer is taken for a different one.
 
@@ -122,6 +128,7 @@ src/replay.stet):
   uses none. A bucket never holds more than its capacity.
 - A log that's accepted is in order of time.
 - Reading either file fails if it has a zero byte.
+- Once the files are read, none of our answers and no interface's name has a listed character.
 - Looking up a service gives all of our answers for it, and no others. An `up` asks for each of our
   answers once.
 - `summary` makes the replay that `replay` would, with the settings that were read. Its four numbers

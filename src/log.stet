@@ -56,7 +56,7 @@ pub fn Log.parse(input: [u8], offered: Services) -> Log {
 
   var ids = Map<List<u8>, InterfaceId>(), events = List<Event>()
   for line in lines.of(input) {
-    invariant every _, id in ids { id < ids.size }
+    invariant every name, id in ids { id < ids.size and names.is_visible(name) }
     invariant every event in events { event.interface < ids.size }
     invariant every event in events {
       (if event.message is :up(all) { all == offered.all })
@@ -66,6 +66,10 @@ pub fn Log.parse(input: [u8], offered: Services) -> Log {
     var words = line.text.words()
     digits = words.next() else fail line.bad(:bad_fields)
     name = words.next() else fail line.bad(:bad_fields)
+    next_id = ids.size
+    interface = ids.get_or_insert(name, next_id)
+    if interface == next_id { names.check(name, line) }
+
     kind = words.next() else fail line.bad(:bad_fields)
     subject = words.next()
     if kind == "up" {
@@ -82,8 +86,7 @@ pub fn Log.parse(input: [u8], offered: Services) -> Log {
       :up(offered.all)
     }
 
-    next_id = ids.size
-    events.push(Event { time, interface: ids.get_or_insert(name, next_id), message })
+    events.push(Event { time, interface, message })
   }
 
   Log { interfaces: ids.keys(), events }

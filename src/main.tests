@@ -551,15 +551,17 @@ test "a file whose lines end in CR alone isn't taken for one long comment" with 
 }
 
 test "an answer of ours isn't lost to bytes that an editor doesn't show" with scenarios {
-  (file, line_number) = each(
-    ("\u{feff}print=a\n\u{feff}scan=a\n", 2),     // two files that were joined
-    ("s\u{0}c\u{0}a\u{0}n\u{0}=\u{0}a\u{0}", 1),  // UTF-16
+  // Two files that were joined, in two ways, and UTF-16.
+  (file, line_number, bytes) = each(
+    ("\u{feff}print=a\n\u{feff}scan=a\n", 2, "a character that doesn't show, U+FEFF"),
+    ("print=a delay 5\u{feff}scan=a\n", 1, "a zero byte or a stray byte-order mark"),
+    ("s\u{0}c\u{0}a\u{0}n\u{0}=\u{0}a\u{0}", 1, "a zero byte or a stray byte-order mark"),
   )
   with_tool(() => {
     write_file("odd", file)
     expect run_command("replay odd office") == CommandResult {
       exit_code: 1,
-      stderr: "suppressor: odd: line {line_number}: there's a zero byte or a stray byte-order mark\n",
+      stderr: "suppressor: odd: line {line_number}: there's {bytes}\n",
     }
   })
 }

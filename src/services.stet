@@ -56,7 +56,6 @@ pub fn Services.parse(input: [u8]) -> Services {
     invariant is_index(services.by_service, services.answers)
     invariant has_each_id(services.ids, services.answers)
 
-    line.refuse_stray_mark()
     (answer, delay_ms) = parse_line(line)
     service = service_of(answer) else fail line.bad(:bad_answer)
     if services.ids.get(answer) is some(listed) {
@@ -78,6 +77,8 @@ pub fn Services.parse(input: [u8]) -> Services {
 fn parse_line(line: Line) -> ([u8], Millis?) {
   var words = line.text.words()
   answer = words.next() else panic("a blank line wasn't skipped")
+  names.check(answer, line)
+  line.refuse_stray_mark()
   keyword = words.next() else return (answer, none)
 
   // A CR would pass for a space, and join what an editor may show as two lines.
