@@ -611,6 +611,32 @@ test "a comment or another host may have such characters, and a name may have ot
   })
 }
 
+fn cut_warning(file: Str, line_number: Int) -> Text {
+  "suppressor: {file}: line {line_number}: no line end, so the file may be cut off\n"
+}
+
+test "a log that's cut off in its last word gets a warning" with scenarios {
+  with_tool(() => {
+    write_file("one", "print=1\n")
+    expect run_command("replay one -", input: "0 eth0 query print\n# later\n900 eth0 query pri")
+      == CommandResult {
+        stdout: "0 eth0 sent print=1 asked 0\n",
+        stderr: cut_warning("-", 3) + "1 sent, 0 canceled\n",
+      }
+  })
+}
+
+test "a services file that's cut off in a delay gets a warning" with scenarios {
+  with_tool(() => {
+    write_file("services.txt", "b=1\r\na=1 delay 1")
+    expect run_command("summary services.txt -", input: "0 eth0 query a\n50 eth0 answer a=1\n")
+      == CommandResult {
+        stdout: "eth0 sent 1 canceled 0 repeated 1 longest-wait 1\n",
+        stderr: cut_warning("services.txt", 2) + "1 sent, 0 canceled\n",
+      }
+  })
+}
+
 test "a missing file exits with 2" with scenarios {
   with_tool(() => {
     expect run_command("replay ours x")
