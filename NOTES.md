@@ -26,6 +26,8 @@
 12. A log with no `up` line gives the results that it would if there were no such kind of line.
 13. No file with a zero byte is accepted.
 14. No answer or interface name in a report has one of the characters that README.md lists.
+15. An accepted file gets the warning that it may be cut off exactly when it isn't empty and doesn't
+    end in LF. The warning changes neither the output nor the exit code.
 
 ## Other rules
 - A copy is canceled in the first millisecond in which it's waiting and its answer has been heard
@@ -54,7 +56,8 @@
 - A line of no known kind is refused with a message that names only `query` and `answer`, since a
   log with no `up` has to keep its results.
 - A log whose times go backward is refused, since sorting it could hide a clock that was reset.
-- A last line with no line end is accepted.
+- A file's warning comes as soon as that file is accepted, even if the run then fails. So the
+  services file's comes first. A last line counts even if it's a comment, or only spaces or a mark.
 - An answer's own delay, even 0, is used in place of `--delay-ms`.
 - An answer that's listed twice in the services file is offered once. The later line is refused if
   the two give different delays, or only one gives a delay. `delay 5` and `delay 05` are the same.

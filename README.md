@@ -93,8 +93,13 @@ U+202F, U+205F, U+2060, U+3000 and U+FEFF. The message gives the character. Tabs
 separate words, as spaces do. **Other lookalikes aren't noticed,** such as a Cyrillic letter in place
 of a Latin one, or U+200C. They make a different name, and so do bytes that aren't UTF-8.
 
-The last line needs no line end, so **a log that's cut off inside its last word can't be noticed.**
-That query or answer is taken for a different one.
+The last line needs no line end. But a file that's cut off in its last word has none either, and
+that word is taken for a different one. So if an accepted file isn't empty and doesn't end in LF,
+every command writes this to standard error, before any totals, and goes on:
+
+    suppressor: FILE: line N: no line end, so the file may be cut off
+
+**A cut just after a line end can't be noticed.**
 
 ## What's checked
 The proofs of the schedule begin after the files and options have been read, and stop before it's

@@ -77,3 +77,9 @@ pub Lines is Iterator {
     }
   }
 }
+
+// Returns the last line's number if it has no line end. An empty file has no last line.
+pub fn unended_line(input: [u8]) -> Int? {
+  if (try input.last()) == '\n' { return none }
+  input.count(byte => byte == '\n') + 1
+}

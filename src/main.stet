@@ -5,9 +5,11 @@
 // Reads the arguments and the two files, and prints what the other modules work out.
 import cli
 import io
+import system
 import ./bucket { Millis, Positive, Rate }
 import ./compare
 import ./hash_table
+import ./lines
 import ./log { Log }
 import ./outbox { OutOfTime }
 import ./replay { Design, Settings }
@@ -61,8 +63,12 @@ fn run(options: Options) {
     fail Failure.bad_input("{services_file}: {e}")
   }
 
+  warn_if_cut_off("{services_file}", services_bytes)
+
   log_bytes = read_all(log_file.path())
   log = Log.parse(log_bytes, offered) catch e { fail Failure.bad_input("{log_file}: {e}") }
+  warn_if_cut_off("{log_file}", log_bytes)
+
   print_result(options.command, log, offered, settings) catch e {
     match e {
       OutOfTime(late) => fail Failure.bad_input("{late}")
@@ -74,6 +80,13 @@ fn run(options: Options) {
 // Reads standard input if there's no path.
 fn read_all(path: Path?) -> List<u8> {
   io.reader_or_stdin(path).read_all() catch e { fail Failure.read_failed("{e}") }
+}
+
+// It's only a warning, since some editors leave out the last line end.
+fn warn_if_cut_off(file: LogLine, input: [u8]) {
+  if lines.unended_line(input) is some(number) {
+    system.Log.line("suppressor: {file}: line {number}: no line end, so the file may be cut off")
+  }
 }
 
 fn print_result(command: Command, log: Log, offered: Services, settings: Settings) {

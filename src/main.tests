@@ -6,7 +6,7 @@ const example_services: [u8] = embed "../examples/services.txt"
 const example_log: [u8] = embed "../examples/office.txt"
 
 fn with_tool(scene: fn()) {
-  our_list = our_answers.join("\n")
+  our_list = our_answers.join("\n") + "\n"
   files = [("ours", example_services), ("office", example_log), ("model", our_list.bytes)]
   scenarios.run(main, autostart: false, files: files, scene)
 }
@@ -49,9 +49,10 @@ test "by default the window is 1000 ms, and the set is the hash table" with scen
 
 // Replays the log with each design. `ours` has our answers, with commas between them.
 fn expect_replay(ours: Str, options: Str, log: Str, report: Str, totals: Str) {
-  scenarios.run(main, autostart: false, files: [("ours", ours.replace(", ", "\n").bytes)], () => {
+  services = ours.replace(", ", "\n") + "\n"
+  scenarios.run(main, autostart: false, files: [("ours", services.bytes)], () => {
     for set in ["hash", "sorted"] {
-      expect run_command("replay ours - --set {set} {options}", input: log)
+      expect run_command("replay ours - --set {set} {options}", input: "{log}\n")
         == CommandResult { stdout: "{report}\n", stderr: "{totals}\n" }
     }
   })
@@ -470,6 +471,7 @@ test "summary has a line for each interface, in the order that the log names the
     60 eth0 answer a=1
     100 eth1 answer b=1
     151 eth1 answer a=1
+
     """
   with_tool(() => {
     write_file("mixed", "a=1\nb=1 delay 0\nc=1 delay 5\n")
@@ -533,7 +535,7 @@ test "bad input exits with 1, names its file and line, and prints no schedule" w
       stderr: "suppressor: office: line 2: an answer is one word, SERVICE=DETAILS\n",
     }
 
-    late = "{Int.max_value()} e query print"
+    late = "{Int.max_value()} e query print\n"
     expect run_command("replay ours - --capacity 1", input: late) == CommandResult {
       exit_code: 1,
       stderr: "suppressor: an answer would have to wait past the latest time, 2^63 - 1\n",
@@ -706,7 +708,7 @@ test "a reader that goes away ends the tool with 141" with scenarios {
 
 // Runs the real command on a generated log.
 fn run_on(command: Str, log: [Line], rules: Rules) -> CommandResult {
-  input = log.map(line => "{line.time} {line.interface} {line.kind.name} {line.subject}")
+  input = log.map(line => "{line.time} {line.interface} {line.kind.name} {line.subject}\n")
   options = "--capacity {rules.capacity} --refill-ms {rules.refill_ms}"
     + " --window-ms {rules.window_ms} --delay-ms {rules.delay_ms}"
   var services = ""
@@ -717,7 +719,7 @@ fn run_on(command: Str, log: [Line], rules: Rules) -> CommandResult {
   }
 
   write_file("delayed", services)
-  run_command("{command} delayed - {options}", input: input.join("\n"))
+  run_command("{command} delayed - {options}", input: input.join(""))
 }
 
 // Reads a replay's output back.

@@ -26,6 +26,14 @@ diff expected out
 cat log | expect_exit 0 "$PROGRAM" replay ours -
 diff expected out
 
+# A missing last line end changes no output, even if its warning can't be written.
+printf 'scan=a' > cut
+expect_exit 0 "$PROGRAM" replay cut log
+diff expected out
+expect_text err 'suppressor: cut: line 1: no line end, so the file may be cut off'
+expect_exit 0 sh -c '"$PROGRAM" replay cut log 2> /dev/full'
+diff expected out
+
 expect_exit 1 "$PROGRAM" replay ours ours
 expect_text err 'line 1: expected TIME'
 
