@@ -51,8 +51,6 @@
 - An `up` neither refills the bucket nor forgets what was heard. A query or another `up` joins the
   copies that are still waiting for a token, and a query after a copy has gone has its usual delay.
 - What we send doesn't count as heard, so a repeated query gets a repeated answer.
-- The log's format is the one in README.md. Every answer in it counts as another host's, so a
-  recording has to leave out our own.
 - A line of no known kind is refused with a message that names only `query` and `answer`, since a
   log with no `up` has to keep its results.
 - A log whose times go backward is refused, since sorting it could hide a clock that was reset.

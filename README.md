@@ -81,6 +81,11 @@ The log, which is `-` for standard input, has three kinds of line, in order of t
     TIME INTERFACE answer SERVICE=DETAILS
     TIME INTERFACE up
 
+**Leave our own replies out of the log.** It can't say who spoke, so every answer in it counts as
+another host's. One of ours that's left in cancels our copies within the window, with no warning, and
+`summary` may count it as `repeated`. In `0 e query a`, `3 e answer a=1`, `500 e query a`, the second
+query's copy is canceled, even if that answer was our reply to the first.
+
 TIME and N are whole milliseconds. Names and answers are compared byte for byte. Both files may have
 blank lines, and comment lines that begin with `#`. Lines end in LF or CR LF.
 

@@ -197,6 +197,23 @@ test "a copy that's canceled at the latest time doesn't get the replay refused" 
   )
 }
 
+test "our own reply in a log counts as another host's, and cancels our next copy" with scenarios {
+  expect_replay(
+    ours: "a=1",
+    options: "",
+    log: """
+      0 e query a
+      3 e answer a=1
+      500 e query a
+      """,
+    report: """
+      0 e sent a=1 asked 0
+      500 e canceled a=1 asked 500 heard 3
+      """,
+    totals: "1 sent, 1 canceled",
+  )
+}
+
 test "a wider window reaches further back from the query" with scenarios {
   expect_replay(
     ours: "a=1",
