@@ -452,6 +452,17 @@ test "a word after up is a mistake in the input" with scenarios {
   })
 }
 
+test "a mistyped up is told of all three kinds of line" with scenarios {
+  input = each("0 eth0 UP\n", "0 up\n")
+  with_tool(() => {
+    expect run_command("replay ours -", input: input) == CommandResult {
+      exit_code: 1,
+      stderr: "suppressor: -: line 1: expected TIME INTERFACE query SERVICE,"
+        + " TIME INTERFACE answer SERVICE=DETAILS, or TIME INTERFACE up\n",
+    }
+  })
+}
+
 test "an answer that's listed with and without a delay is a mistake in the input" with scenarios {
   with_tool(() => {
     write_file("twice", "a=1\nb=1 delay 20\na=1 delay 0\n")
