@@ -66,3 +66,19 @@ test "a bad line is refused, with its number" {
   )
   expect events("5 eth0 query scan\n\n{line}") fails BadLine { number: 3, problem }
 }
+
+const readme: Str = embed "../README.md"
+
+test "a line of no known kind is told of every form that the README gives" {
+  forms = readme.lines().filter(line => line.starts_with("    TIME ")).map(line => line.trim())
+  expect forms.size >= 3
+
+  start = each("0", "up", "0 up", "e up", "0 e UP", "0 e upp", "0 e Query", "0 e reply")
+  line = start + each("", " a", " a=1", " a b c")
+  _ = events(line) catch e {
+    for form in forms { expect "{e}".contains(form) }
+    return
+  }
+
+  panic("accepted: {line}")
+}
