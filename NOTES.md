@@ -23,10 +23,9 @@
 9. `summary` describes exactly the schedule that `replay` lists for the same input and options.
 10. An `up` changes nothing on any other interface.
 11. Two copies of one answer never wait on the same interface.
-12. A log with no `up` line gives the results that it would if there were no such kind of line.
-13. No file with a zero byte is accepted.
-14. No answer or interface name in a report has one of the characters that README.md lists.
-15. An accepted file gets the warning that it may be cut off exactly when it isn't empty and doesn't
+12. No file with a zero byte is accepted.
+13. No answer or interface name in a report has one of the characters that README.md lists.
+14. An accepted file gets the warning that it may be cut off exactly when it isn't empty and doesn't
     end in LF. The warning changes neither the output nor the exit code.
 
 ## Other rules
@@ -51,8 +50,7 @@
 - An `up` neither refills the bucket nor forgets what was heard. A query or another `up` joins the
   copies that are still waiting for a token, and a query after a copy has gone has its usual delay.
 - What we send doesn't count as heard, so a repeated query gets a repeated answer.
-- A line of no known kind is refused with a message that names only `query` and `answer`, since a
-  log with no `up` has to keep its results.
+- A line of no known kind, such as `0 eth0 UP`, is refused with a message that gives all three forms.
 - A log whose times go backward is refused, since sorting it could hide a clock that was reset.
 - A file's warning comes as soon as that file is accepted, even if the run then fails. So the
   services file's comes first. A last line counts even if it's a comment, or only spaces or a mark.

@@ -15,7 +15,7 @@ pub type Problem =
 
 fn Problem.message(self) -> LogLine {
   match self {
-    :bad_fields => "expected TIME INTERFACE query SERVICE, or TIME INTERFACE answer SERVICE=DETAILS"
+    :bad_fields => "expected TIME INTERFACE query SERVICE, TIME INTERFACE answer SERVICE=DETAILS, or TIME INTERFACE up"
     :bad_time => "the time must be a whole number of milliseconds, from 0 to 2^63 - 1"
     :out_of_order => "the time is earlier than the one before it"
     :bad_query => "a query names just a service, with no ="
