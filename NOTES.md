@@ -1,10 +1,7 @@
 # Notes
 
 ## Open questions about the spec
-- Should an `up` be let off the token bucket or suppression? Its ticket says that all of our answers
-  go straight away, but lifts only their delays, and SPEC.md allows no exception to either rule. So
-  both still apply. With the defaults, an `up` sends five answers at once and then one every 200 ms,
-  and an answer that was heard there within the window is canceled.
+None.
 
 ## Rules that must always hold
 1. Nothing is sent on an interface unless its bucket holds a token, and each send uses one.
@@ -47,8 +44,9 @@
 - We announce only for a query or an `up`. An `up` counts as a query for all of our answers, in the
   order of the services file, and then makes every copy that's waiting on its interface ready. A
   copy that was there already keeps its asked time and its place, ahead of the new ones.
-- An `up` neither refills the bucket nor forgets what was heard. A query or another `up` joins the
-  copies that are still waiting for a token, and a query after a copy has gone has its usual delay.
+- An `up` is let off neither the token bucket nor suppression. It neither refills the bucket nor
+  forgets what was heard. A query or another `up` joins the copies that are still waiting for a
+  token, and a query after a copy has gone has its usual delay.
 - What we send doesn't count as heard, so a repeated query gets a repeated answer.
 - A line of no known kind, such as `0 eth0 UP`, is refused with a message that gives all three forms.
 - A log whose times go backward is refused, since sorting it could hide a clock that was reset.
