@@ -156,6 +156,9 @@ src/replay.stet):
   queues its answers in the order of the services file.
 - That a file is read in full or refused, whether it has other line ends, is in UTF-16 or has
   byte-order marks.
+- That the characters that are refused in names are exactly those listed above, that a report prints
+  names as they were read, and that a message gives the right line and character.
+- That a file gets the warning exactly when it's accepted, isn't empty and doesn't end in LF.
 - That no input makes it panic.
 - That both sets drop old answers, so that their size follows the window and not the log.
 - That canceling from a long queue is quick, and so are sending past copies that aren't ready and
