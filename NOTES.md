@@ -48,7 +48,8 @@ None.
   forgets what was heard. A query or another `up` joins the copies that are still waiting for a
   token, and a query after a copy has gone has its usual delay.
 - What we send doesn't count as heard, so a repeated query gets a repeated answer.
-- A line of no known kind, such as `0 eth0 UP`, is refused with a message that gives all three forms.
+- A mistyped line, such as `0 eth0 UP` or `0 up`, is refused with a message that gives all three
+  forms.
 - A log whose times go backward is refused, since sorting it could hide a clock that was reset.
 - A file's warning comes as soon as that file is accepted, even if the run then fails. So the
   services file's comes first. A last line counts even if it's a comment, or only spaces or a mark.

@@ -75,10 +75,11 @@ test "a line of no known kind is told of every form that the README gives" {
 
   start = each("0", "up", "0 up", "e up", "0 e UP", "0 e upp", "0 e Query", "0 e reply")
   line = start + each("", " a", " a=1", " a b c")
-  _ = events(line) catch e {
-    for form in forms { expect "{e}".contains(form) }
-    return
-  }
 
-  panic("accepted: {line}")
+  // In a line of four words, a bad time is reported before its kind.
+  problem: Problem = if line == "up a b c" { :bad_time } else { :bad_fields }
+  expect events(line) fails BadLine { number: 1, problem }
+
+  message = "{BadLine { number: 1, problem: :bad_fields }}"
+  for form in forms { expect message.contains(form) }
 }
