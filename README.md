@@ -82,9 +82,9 @@ The log, which is `-` for standard input, has three kinds of line, in order of t
     TIME INTERFACE up
 
 **Leave our own replies out of the log.** It can't say who spoke, so every answer in it counts as
-another host's. One of ours that's left in cancels our copies within the window, with no warning, and
-`summary` may count it as `repeated`. In `0 e query a`, `3 e answer a=1`, `500 e query a`, the second
-query's copy is canceled, even if that answer was our reply to the first.
+another host's. One of ours that's left in cancels our copies within the window, with no warning,
+and `summary` may count it as `repeated`. In `0 e query a`, `3 e answer a=1`, `500 e query a`, the
+second query's copy is canceled, even if that answer was our reply to the first.
 
 TIME and N are whole milliseconds. Names and answers are compared byte for byte. Both files may have
 blank lines, and comment lines that begin with `#`. Lines end in LF or CR LF.
@@ -94,9 +94,10 @@ leave zeros in place of whole lines.
 
 These characters don't show, so in UTF-8 they're a mistake in one of our answers or in an
 interface's name: U+0001 to U+001F, U+007F to U+00A0, U+1680, U+2000 to U+200B, U+2028, U+2029,
-U+202F, U+205F, U+2060, U+3000 and U+FEFF. The message gives the character. Tabs, form feeds and CRs
-separate words, as spaces do. **Other lookalikes aren't noticed,** such as a Cyrillic letter in place
-of a Latin one, or U+200C. They make a different name, and so do bytes that aren't UTF-8.
+U+202F, U+205F, U+2060, U+3000 and U+FEFF. The message gives the character. Tabs and form feeds
+separate words, as spaces do, and so do CRs in the log. **Other lookalikes aren't noticed,** such as
+a Cyrillic letter in place of a Latin one, or U+200C. They make a different name, and so do bytes
+that aren't UTF-8.
 
 The last line needs no line end. But a file that's cut off in its last word has none either, and
 that word is taken for a different one. So if an accepted file isn't empty and doesn't end in LF,
@@ -138,7 +139,8 @@ src/replay.stet):
   uses none. A bucket never holds more than its capacity.
 - A log that's accepted is in order of time.
 - Reading either file fails if it has a zero byte.
-- Once the files are read, none of our answers and no interface's name has a listed character.
+- Once the files are read, none of our answers and no interface's name has a character from the
+  program's list of those that don't show.
 - Looking up a service gives all of our answers for it, and no others. An `up` asks for each of our
   answers once.
 - `summary` makes the replay that `replay` would, with the settings that were read. Its four numbers
@@ -156,8 +158,8 @@ src/replay.stet):
   queues its answers in the order of the services file.
 - That a file is read in full or refused, whether it has other line ends, is in UTF-16 or has
   byte-order marks.
-- That the characters that are refused in names are exactly those listed above, that a report prints
-  names as they were read, and that a message gives the right line and character.
+- That the program's list of characters is the one above, that names without them are accepted, that
+  a report prints names as they were read, and that a message gives the right line and character.
 - That a file gets the warning exactly when it's accepted, isn't empty and doesn't end in LF.
 - That no input makes it panic.
 - That both sets drop old answers, so that their size follows the window and not the log.
