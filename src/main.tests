@@ -1,14 +1,38 @@
 // These tests run the real main on a simulated machine.
 import server/scenarios { CommandResult, run_command, start_command, write_file }
-import ./model { Line, Row, Rules, our_answers }
 
 const example_services: [u8] = embed "../examples/services.txt"
 const example_log: [u8] = embed "../examples/office.txt"
 
-fn with_tool(scene: fn()) {
-  our_list = our_answers.join("\n") + "\n"
-  files = [("ours", example_services), ("office", example_log), ("model", our_list.bytes)]
+// The machine has the README's example files, as `ours` and `office`.
+pub fn with_tool(scene: fn()) {
+  files = [("ours", example_services), ("office", example_log)]
   scenarios.run(main, autostart: false, files: files, scene)
+}
+
+// Runs one command, with a services file that's named `ours` and the log on standard input.
+pub fn run_on(command: Str, ours: [u8], log: [u8]) -> CommandResult {
+  var result = CommandResult {}
+  scenarios.run(main, autostart: false, files: [("ours", ours)], () => {
+    result = run_command("{command} ours -", input: log)
+  })
+
+  result
+}
+
+pub fn file_of(lines: [Text]) -> Text { lines.map(line => "{line}\n").join("") }
+
+// Returns the lines of the schedule. Both designs have to list the same, with the right totals.
+pub fn replayed(ours: [Text], options: Str, log: [Text]) -> List<Text> {
+  result = run_on("replay {options} --set hash", file_of(ours), file_of(log))
+  expect run_on("replay {options} --set sorted", file_of(ours), file_of(log)) == result
+
+  lines = result.stdout.lines().map(line => "{line}")
+  sent = lines.count(line => line.contains(" sent "))
+  canceled = lines.count(line => line.contains(" canceled "))
+  expect result
+    == CommandResult { stdout: file_of(lines), stderr: "{sent} sent, {canceled} canceled\n" }
+  lines
 }
 
 test "the README's example" with scenarios {
@@ -31,18 +55,17 @@ test "the README's example" with scenarios {
 }
 
 test "by default a bucket holds 5 tokens, and earns one in 200 ms" with scenarios {
-  with_tool(() => {
-    result =
-      run_command("replay model -", input: "0 e query print\n1 e query print\n2 e query scan")
-    expect result.stdout.lines().map(line => parse_row(line).time) == [0, 0, 0, 1, 1, 200, 400]
-  })
+  ours = "print=a\nscan=a\nprint=ab\nprint=b\n"
+  result = run_on("replay", ours, "0 e query print\n1 e query print\n2 e query scan")
+  expect result.stdout.lines().map(line => line.cut(' ').0)
+    == ["0", "0", "0", "1", "1", "200", "400"]
 }
 
 test "by default the window is 1000 ms, and the set is the hash table" with scenarios {
+  log = "0 e answer scan=a\n1000 e query scan\n1001 e query scan"
+  expect run_on("replay", "scan=a\n", log).stdout
+    == "1000 e canceled scan=a asked 1000 heard 0\n1001 e sent scan=a asked 1001\n"
   with_tool(() => {
-    input = "0 e answer scan=a\n1000 e query scan\n1001 e query scan"
-    expect run_command("replay model -", input: input).stdout
-      == "1000 e canceled scan=a asked 1000 heard 0\n1001 e sent scan=a asked 1001\n"
     expect run_command("replay --help").stdout.contains("(hash by default)")
   })
 }
@@ -731,210 +754,6 @@ test "a reader that goes away ends the tool with 141" with scenarios {
     process = start_command("{command} ours office")
     process.close_output()
     expect process.wait_for_exit(1m) == 141
-  })
-}
-
-// Runs the real command on a generated log.
-fn run_on(command: Str, log: [Line], rules: Rules) -> CommandResult {
-  input = log.map(line => "{line.time} {line.interface} {line.kind.name} {line.subject}\n")
-  options = "--capacity {rules.capacity} --refill-ms {rules.refill_ms}"
-    + " --window-ms {rules.window_ms} --delay-ms {rules.delay_ms}"
-  var services = ""
-  for at, answer in our_answers {
-    services.add(
-      if rules.own_delays[at] is some(ms) { "{answer} delay {ms}\n" } else { "{answer}\n" }
-    )
-  }
-
-  write_file("delayed", services)
-  run_command("{command} delayed - {options}", input: input.join(""))
-}
-
-// Reads a replay's output back.
-fn replayed(log: [Line], rules: Rules, set: Str) -> List<Row> {
-  result = run_on("replay --set {set}", log, rules)
-  expect result.exit_code == 0
-
-  rows = result.stdout.lines().map(parse_row)
-  sent = rows.count(row => row.heard is none)
-  canceled = rows.count(row => row.heard is not none)
-  expect result.stderr == "{sent} sent, {canceled} canceled\n"
-  rows
-}
-
-fn parse_row(text: Str) -> Row {
-  words = text.split(' ').list()
-  heard: Int? = match words {
-    [_, _, "sent", _, "asked", _] => none
-    [_, _, "canceled", _, "asked", _, "heard", time] => number(time)
-    else => panic("not a decision: {text}")
-  }
-
-  Row {
-    time: number(words[0]),
-    interface: words[1],
-    answer: words[3],
-    asked: number(words[5]),
-    heard,
-  }
-}
-
-fn number(word: Str) -> Int { word.to_int() else panic("not a number: {word}") }
-
-type Small = Int where 1 <= it <= 30
-type Delay = Int where 0 <= it <= 40
-
-test "both designs match a model" (
-  size: u8,
-  seed: u32,
-  capacity: Small,
-  refill_ms: Small,
-  window_ms: u8,
-  delay_ms: Delay,
-  own: [Delay?; 4],
-  has_ups: Bool,
-) with scenarios {
-  log = model.random_log(2 * Int(size), seed, has_ups)
-  rules = Rules {
-    capacity,
-    refill_ms,
-    window_ms,
-    delay_ms,
-    own_delays: own.map(delay => delay.map(ms => Int(ms))),
-  }
-
-  expected = model.modeled(log, rules)
-  with_tool(() => {
-    expect replayed(log, rules, "hash") == expected
-    expect replayed(log, rules, "sorted") == expected
-  })
-}
-
-// Each of the other decisions leaves an old turn behind, so the turns are renewed many times.
-test "a copy with a long delay keeps its turn while many others come and go" with scenarios {
-  log = model.random_log(1000, each(1, 2, 3), has_ups: false)
-  rules = Rules {
-    capacity: 2,
-    refill_ms: 3,
-    window_ms: 0,
-    delay_ms: 1,
-    own_delays: [none, 900, 0, 7],
-  }
-
-  quiet = log.filter(line => line.subject != "scan=a")
-  with_tool(() => {
-    expect replayed(quiet, rules, "hash") == model.modeled(quiet, rules)
-  })
-}
-
-test "summary describes the schedule that replay lists" (
-  size: u8,
-  seed: u32,
-  capacity: Small,
-  refill_ms: Small,
-  window_ms: u8,
-  delay_ms: Delay,
-  own: [Delay?; 4],
-  has_ups: Bool,
-) with scenarios {
-  log = model.random_log(size, seed, has_ups)
-  rules = Rules {
-    capacity,
-    refill_ms,
-    window_ms,
-    delay_ms,
-    own_delays: own.map(delay => delay.map(ms => Int(ms))),
-  }
-
-  with_tool(() => {
-    listing = run_on("replay", log, rules)
-    stdout = model.summary_of(listing.stdout.lines().map(parse_row), log, rules)
-    expect run_on("summary", log, rules) == CommandResult { stdout, stderr: listing.stderr }
-  })
-}
-
-test "there's no flood, no echo, no needless silence and no answer unasked" (
-  size: u8,
-  seed: u32,
-  capacity: Small,
-  refill_ms: Small,
-  window_ms: u8,
-  delay_ms: Delay,
-  own: [Delay?; 4],
-  has_ups: Bool,
-) with scenarios {
-  log = model.random_log(size, seed, has_ups)
-  rules = Rules {
-    capacity,
-    refill_ms,
-    window_ms,
-    delay_ms,
-    own_delays: own.map(delay => delay.map(ms => Int(ms))),
-  }
-
-  with_tool(() => {
-    rows = replayed(log, rules, "hash")
-    for row in rows {
-      expect row.heard
-        == model.last_heard_in_window(log, row.interface, row.answer, row.time, rules)
-      expect log.any(line => line.time == row.asked and line.asks_for(row.interface, row.answer))
-      expect row.heard is not none
-        or row.time >= row.asked + rules.delay_of(row.answer)
-        or model.came_up(log, row.interface, row.asked, row.time)
-
-      // No other copy of the answer was waiting at the same time.
-      expect rows.count(other => {
-        (other.interface, other.answer) == (row.interface, row.answer)
-          and other.asked <= row.time <= other.time
-      }) == 1
-
-      // No copy goes on waiting once it could be canceled.
-      for earlier in row.asked..row.time {
-        expect model.last_heard_in_window(log, row.interface, row.answer, earlier, rules) is none
-      }
-    }
-
-    for on_interface in rows
-        .filter(row => row.heard is none)
-        .group_by(row => row.interface)
-        .values() {
-      for at, first in on_interface {
-        for before, last in on_interface[at..] {
-          expect before + 1 <= capacity + (last.time - first.time) / refill_ms
-        }
-      }
-    }
-
-    // A query waits for its delay, and then for at most one token for each of our answers. An
-    // `up` waits only for the tokens.
-    for line in log {
-      for answer in our_answers.filter(ours => line.asks_for(line.interface, ours)) {
-        delay = if line.kind is :up { 0 } else { rules.delay_of(answer) }
-        latest = line.time + delay + our_answers.size * refill_ms
-        expect rows.any(row => {
-          line.time <= row.time <= latest
-            and row.interface == line.interface
-            and row.answer == answer
-        })
-      }
-    }
-  })
-}
-
-test "an interface's ups change nothing on the others" (
-  size: u8,
-  seed: u32,
-  capacity: Small,
-  refill_ms: Small,
-  window_ms: u8,
-  delay_ms: Delay,
-) with scenarios {
-  log = model.random_log(size, seed, has_ups: true)
-  without = log.filter(line => line.kind is not :up or line.interface != "eth0")
-  rules = Rules { capacity, refill_ms, window_ms, delay_ms, own_delays: [none, 90, 0, none] }
-  with_tool(() => {
-    expect replayed(log, rules, "hash").filter(row => row.interface != "eth0")
-      == replayed(without, rules, "hash").filter(row => row.interface != "eth0")
   })
 }
 
