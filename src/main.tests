@@ -2,7 +2,13 @@
 import server/scenarios { CommandResult, run_command, start_command, write_file }
 
 const example_services: [u8] = embed "../examples/services.txt"
-const example_log: [u8] = embed "../examples/office.txt"
+pub const example_log: [u8] = embed "../examples/office.txt"
+
+// How every command refuses a replay that would pass the latest time.
+pub const too_late = CommandResult {
+  exit_code: 1,
+  stderr: "suppressor: an answer would have to wait past the latest time, 2^63 - 1\n",
+}
 
 // The machine has the README's example files, as `ours` and `office`.
 pub fn with_tool(scene: fn()) {
@@ -465,38 +471,6 @@ test "an up names its interface even if we have no answers" with scenarios {
   })
 }
 
-test "a word after up is a mistake in the input" with scenarios {
-  with_tool(() => {
-    write_file("one", "print=a\n")
-    expect run_command("replay one -", input: "0 eth0 up\n5 eth0 up print\n") == CommandResult {
-      exit_code: 1,
-      stderr: "suppressor: -: line 2: expected TIME INTERFACE up, with nothing after it\n",
-    }
-  })
-}
-
-test "a mistyped up is told of all three kinds of line" with scenarios {
-  input = each("0 eth0 UP\n", "0 up\n")
-  with_tool(() => {
-    expect run_command("replay ours -", input: input) == CommandResult {
-      exit_code: 1,
-      stderr: "suppressor: -: line 1: expected TIME INTERFACE query SERVICE,"
-        + " TIME INTERFACE answer SERVICE=DETAILS, or TIME INTERFACE up\n",
-    }
-  })
-}
-
-test "an answer that's listed with and without a delay is a mistake in the input" with scenarios {
-  with_tool(() => {
-    write_file("twice", "a=1\nb=1 delay 20\na=1 delay 0\n")
-    expect run_command("replay twice -", input: "0 eth0 query a\n") == CommandResult {
-      exit_code: 1,
-      stderr: "suppressor: twice: line 3: a repeated answer needs the same delay on both"
-        + " lines, or none on either\n",
-    }
-  })
-}
-
 test "a copy that wouldn't be ready by the latest time gets the replay refused" with scenarios {
   command = each("replay", "summary", "compare")
   with_tool(() => {
@@ -539,14 +513,6 @@ test "summary has a line for each interface, in the order that the log names the
   })
 }
 
-test "summary refuses the files that replay does, in the same words" with scenarios {
-  files = each("office office", "ours ours", "ours x", "x office")
-  with_tool(() => {
-    refusal = run_command("replay {files}")
-    expect refusal.exit_code != 0 and run_command("summary {files}") == refusal
-  })
-}
-
 test "compare checks that the designs agree, and has a row for each" with scenarios {
   with_tool(() => {
     result = run_command("compare ours office --capacity 1")
@@ -574,164 +540,6 @@ test "the replays that compare times have the user's window" with scenarios {
   })
 }
 
-test "bad input exits with 1, names its file and line, and prints no schedule" with scenarios {
-  with_tool(() => {
-    expect run_command("replay ours -", input: "5 e query scan\n4 e query scan") == CommandResult {
-      exit_code: 1,
-      stderr: "suppressor: -: line 2: the time is earlier than the one before it\n",
-    }
-
-    expect run_command("replay office office") == CommandResult {
-      exit_code: 1,
-      stderr: "suppressor: office: line 2: an answer is one word, SERVICE=DETAILS\n",
-    }
-
-    late = "{Int.max_value()} e query print\n"
-    expect run_command("replay ours - --capacity 1", input: late) == CommandResult {
-      exit_code: 1,
-      stderr: "suppressor: an answer would have to wait past the latest time, 2^63 - 1\n",
-    }
-  })
-}
-
-test "a file whose lines end in CR alone isn't taken for one long comment" with scenarios {
-  with_tool(() => {
-    expect run_command("replay ours -", input: "# a capture\r0 e query scan\r") == CommandResult {
-      exit_code: 1,
-      stderr: "suppressor: -: line 1: lines must end in LF or CR LF, and not in CR alone\n",
-    }
-  })
-}
-
-test "an answer of ours isn't lost to bytes that an editor doesn't show" with scenarios {
-  // Two files that were joined, in two ways, and UTF-16.
-  (file, line_number, bytes) = each(
-    ("\u{feff}print=a\n\u{feff}scan=a\n", 2, "a character that doesn't show, U+FEFF"),
-    ("print=a delay 5\u{feff}scan=a\n", 1, "a zero byte or a stray byte-order mark"),
-    ("s\u{0}c\u{0}a\u{0}n\u{0}=\u{0}a\u{0}", 1, "a zero byte or a stray byte-order mark"),
-  )
-  with_tool(() => {
-    write_file("odd", file)
-    expect run_command("replay odd office") == CommandResult {
-      exit_code: 1,
-      stderr: "suppressor: odd: line {line_number}: there's {bytes}\n",
-    }
-  })
-}
-
-test "a log with zeros in what another host sent is refused" with scenarios {
-  zeros = "\u{0}".repeat(29)
-  (command, ours, input, line_number) = each(
-    ("replay", "a=1\n", "# a capture\n0 e answer b=1{zeros}2\n10 e query a\n", 2),
-    ("summary", "print=1\n", "0 eth0 up\n\n5 eth0 query print\u{0}\n4 eth0 up\n", 3),
-  )
-  with_tool(() => {
-    write_file("one", ours)
-    expect run_command("{command} one -", input: input) == CommandResult {
-      exit_code: 1,
-      stderr: "suppressor: -: line {line_number}: there's a zero byte or a stray byte-order mark\n",
-    }
-  })
-}
-
-test "a character that doesn't show is refused in our answer or an interface's name"
-    with scenarios {
-  (command, ours, input, place, character) = each(
-    ("replay", "a=1\u{a0}\n", "0 e answer a=1\n0 e query a\n", "one: line 1", "U+00A0"),
-    ("replay", "b=1\na=1\u{a0}delay\u{a0}50\n", "0 eth0 query a\n", "one: line 2", "U+00A0"),
-    ("summary", "a=1\n", "0 eth0 query a\n0 \u{feff}eth0 query a\n", "-: line 2", "U+FEFF"),
-    ("compare", "a=1\n", "0 \u{1b}[2Jeth0 up\n", "-: line 1", "U+001B"),
-  )
-  with_tool(() => {
-    write_file("one", ours)
-    expect run_command("{command} one -", input: input) == CommandResult {
-      exit_code: 1,
-      stderr: "suppressor: {place}: there's a character that doesn't show, {character}\n",
-    }
-  })
-}
-
-test "a comment or another host may have such characters, and a name may have others"
-    with scenarios {
-  input = "0 réseau answer a=voilà\u{a0}\n0 réseau answer b=1\u{200c}2\n"
-    + "1 réseau query \u{1b}\u{feff}a\n2 réseau up\n"
-  with_tool(() => {
-    write_file("two", "# pasted\u{a0}here\na=voilà\nb=1\u{200c}2\n")
-    expect run_command("replay two -", input: input) == CommandResult {
-      stdout: "2 réseau sent a=voilà asked 2\n2 réseau canceled b=1\u{200c}2 asked 2 heard 0\n",
-      stderr: "1 sent, 1 canceled\n",
-    }
-  })
-}
-
-fn cut_warning(file: Str, line_number: Int) -> Text {
-  "suppressor: {file}: line {line_number}: no line end, so the file may be cut off\n"
-}
-
-test "a log that's cut off in its last word gets a warning" with scenarios {
-  with_tool(() => {
-    write_file("one", "print=1\n")
-    expect run_command("replay one -", input: "0 eth0 query print\n# later\n900 eth0 query pri")
-      == CommandResult {
-        stdout: "0 eth0 sent print=1 asked 0\n",
-        stderr: cut_warning("-", 3) + "1 sent, 0 canceled\n",
-      }
-  })
-}
-
-test "a services file that's cut off in a delay gets a warning" with scenarios {
-  with_tool(() => {
-    write_file("services.txt", "b=1\r\na=1 delay 1")
-    expect run_command("summary services.txt -", input: "0 eth0 query a\n50 eth0 answer a=1\n")
-      == CommandResult {
-        stdout: "eth0 sent 1 canceled 0 repeated 1 longest-wait 1\n",
-        stderr: cut_warning("services.txt", 2) + "1 sent, 0 canceled\n",
-      }
-  })
-}
-
-// A file gives what it would with an LF added. If it's accepted and needed one, it gets a warning.
-test "wherever a file is cut, there's a warning unless it's empty or ends in LF" with scenarios {
-  command = each("replay", "summary", "compare")
-  (name, whole) = each(
-    ("services.txt", "\u{feff}a=1 delay 12\r\n\n# é\n b=2 \n"),
-    ("log.txt", "\u{feff}0 e query ab\r\n\n# é\n 1 e up \n"),
-  )
-  with_tool(() => {
-    write_file("services.txt", "a=1\n")
-    write_file("log.txt", "0 e up\n")
-    for size in 0..=whole.size {
-      cut = whole.bytes[..size]
-      write_file(name, concat([cut, "\n"]))
-      ended = run_command("{command} services.txt log.txt")
-      expect not ended.stderr.contains("no line end")
-
-      write_file(name, cut)
-      is_warned = ended.exit_code == 0 and size > 0 and cut[size - 1] != '\n'
-      warning: Text = if is_warned { cut_warning(name, cut.lines().size) } else { "" }
-      expect run_command("{command} services.txt log.txt")
-        == CommandResult { ..ended, stderr: warning + ended.stderr }
-    }
-  })
-}
-
-test "each accepted file gets its own warning, even if the run then fails" with scenarios {
-  late = "suppressor: an answer would have to wait past the latest time, 2^63 - 1\n"
-  with_tool(() => {
-    write_file("my file", "a=1 delay 1")
-    services_warning = cut_warning("my file", 1)
-    expect run_command("replay 'my file' -", input: "\n0 e up").stderr
-      == services_warning + cut_warning("-", 2) + "1 sent, 0 canceled\n"
-    expect run_command("replay 'my file' -", input: "{Int.max_value()} e query a")
-      == CommandResult { exit_code: 1, stderr: services_warning + cut_warning("-", 1) + late }
-    expect run_command("replay 'my file' -", input: "1 e up\n0 e up") == CommandResult {
-      exit_code: 1,
-      stderr: services_warning
-        + "suppressor: -: line 2: the time is earlier than the one before it\n",
-    }
-  })
-}
-
 test "a missing file exits with 2" with scenarios {
   with_tool(() => {
     expect run_command("replay ours x")
@@ -754,19 +562,5 @@ test "a reader that goes away ends the tool with 141" with scenarios {
     process = start_command("{command} ours office")
     process.close_output()
     expect process.wait_for_exit(1m) == 141
-  })
-}
-
-test "a damaged log is replayed or refused, and never crashes the tool" (
-  position: u16,
-  new_byte: u8?,
-) with scenarios {
-  var input = copy example_log
-  index = Int(position) % input.size
-  if new_byte is some(byte) { input[index] = byte } else { input.truncate(index) }
-  with_tool(() => {
-    result = run_command("replay ours -", input: input)
-    expect result.exit_code == 0
-      or (result.exit_code == 1 and result.stderr.starts_with("suppressor: -: line "))
   })
 }
