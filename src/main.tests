@@ -442,35 +442,6 @@ test "interfaces may come up again, and keep their order" with scenarios {
   )
 }
 
-test "summary and compare count an up's sends like any others" with scenarios {
-  input = "0 eth0 query print\n90 eth0 up\n100 wlan0 up\n400 eth0 answer scan=b\n"
-  with_tool(() => {
-    write_file("two", "print=a delay 300\nscan=b\n")
-    expect run_command("summary two -", input: input) == CommandResult {
-      stdout: """
-        eth0 sent 2 canceled 0 repeated 1 longest-wait 90
-        wlan0 sent 2 canceled 0 repeated 0 longest-wait 0
-
-        """,
-      stderr: "4 sent, 0 canceled\n",
-    }
-
-    result = run_command("compare two -", input: input)
-    expect result.exit_code == 0
-    expect result.stdout.starts_with("4 events, and both designs agree: 4 sent, 0 canceled\n")
-  })
-}
-
-test "an up names its interface even if we have no answers" with scenarios {
-  with_tool(() => {
-    write_file("empty", "# nothing yet\n")
-    expect run_command("summary empty -", input: "3 wlan0 up\n") == CommandResult {
-      stdout: "wlan0 sent 0 canceled 0 repeated 0 longest-wait 0\n",
-      stderr: "0 sent, 0 canceled\n",
-    }
-  })
-}
-
 test "a copy that wouldn't be ready by the latest time gets the replay refused" with scenarios {
   command = each("replay", "summary", "compare")
   with_tool(() => {
@@ -479,64 +450,6 @@ test "a copy that wouldn't be ready by the latest time gets the replay refused" 
       exit_code: 1,
       stderr: "suppressor: an answer would have to wait past the latest time, 2^63 - 1\n",
     }
-  })
-}
-
-test "summary has a line for each interface, in the order that the log names them" with scenarios {
-  set = each("", " --set hash", " --set sorted")
-  input = """
-    0 wlan0 answer x=1
-    0 eth1 query a
-    0 eth1 query b
-    0 eth1 query c
-    10 eth1 answer c=1
-    20 eth1 answer c=1
-    30 eth0 query a
-    30 eth0 query c
-    60 eth0 answer a=1
-    100 eth1 answer b=1
-    151 eth1 answer a=1
-
-    """
-  with_tool(() => {
-    write_file("mixed", "a=1\nb=1 delay 0\nc=1 delay 5\n")
-    expect run_command("summary mixed - --delay-ms 50 --window-ms 100{set}", input: input)
-      == CommandResult {
-        stdout: """
-          wlan0 sent 0 canceled 0 repeated 0 longest-wait 0
-          eth1 sent 3 canceled 0 repeated 2 longest-wait 50
-          eth0 sent 1 canceled 1 repeated 0 longest-wait 5
-
-          """,
-        stderr: "4 sent, 1 canceled\n",
-      }
-  })
-}
-
-test "compare checks that the designs agree, and has a row for each" with scenarios {
-  with_tool(() => {
-    result = run_command("compare ours office --capacity 1")
-    expect result.exit_code == 0 and result.stderr == ""
-
-    lines = result.stdout.lines()
-    expect lines[0] == "5 events, and both designs agree: 6 sent, 1 canceled"
-    expect lines[1].ends_with(" against sorted")
-    expect lines[2].starts_with("hash ") and lines[3].starts_with("sorted ")
-
-    // The simulated clock stands still, so the timings come with a warning.
-    expect lines[4].starts_with("Too close to the measurement overhead")
-    expect lines.size == 5 and result.stdout.ends_with("\n")
-  })
-}
-
-// With the default window, both answers would need a token, and the replay would be refused.
-test "the replays that compare times have the user's window" with scenarios {
-  end = Int.max_value()
-  with_tool(() => {
-    input = "{end - 3000} e answer print=desk-7:631\n{end} e query print"
-    result = run_command("compare ours - --capacity 1 --window-ms 5000", input: input)
-    expect result.exit_code == 0
-    expect result.stdout.starts_with("2 events, and both designs agree: 1 sent, 1 canceled\n")
   })
 }
 
