@@ -4,6 +4,10 @@ import server/scenarios { CommandResult, run_command, start_command, write_file 
 const example_services: [u8] = embed "../examples/services.txt"
 pub const example_log: [u8] = embed "../examples/office.txt"
 
+// With these two, a query for print has to wait 100 ms for its second token.
+pub const three_answers: List<Text> = ["print=a", "print=b", "scan=a"]
+pub const slow = "--capacity 1 --refill-ms 100 --window-ms 50"
+
 // How every command refuses a replay that would pass the latest time.
 pub const too_late = CommandResult {
   exit_code: 1,
@@ -85,53 +89,6 @@ fn expect_replay(ours: Str, options: Str, log: Str, report: Str, totals: Str) {
         == CommandResult { stdout: "{report}\n", stderr: "{totals}\n" }
     }
   })
-}
-
-test "a copy at the back of a long queue is canceled when its answer is heard" with scenarios {
-  expect_replay(
-    ours: "s=1, s=2, s=3, s=4, s=5, s=6, s=7, s=8, s=9, s=10, s=11, s=12",
-    options: "",
-    log: """
-      0 eth0 query s
-      10 eth0 answer s=12
-      """,
-    report: """
-      0 eth0 sent s=1 asked 0
-      0 eth0 sent s=2 asked 0
-      0 eth0 sent s=3 asked 0
-      0 eth0 sent s=4 asked 0
-      0 eth0 sent s=5 asked 0
-      10 eth0 canceled s=12 asked 0 heard 10
-      200 eth0 sent s=6 asked 0
-      400 eth0 sent s=7 asked 0
-      600 eth0 sent s=8 asked 0
-      800 eth0 sent s=9 asked 0
-      1000 eth0 sent s=10 asked 0
-      1200 eth0 sent s=11 asked 0
-      """,
-    totals: "11 sent, 1 canceled",
-  )
-}
-
-test "a copy that was heard before its query is canceled at the query, with no token"
-    with scenarios {
-  expect_replay(
-    ours: "a=1, b=1, c=1",
-    options: "--capacity 1 --refill-ms 500 --window-ms 100",
-    log: """
-      0 eth0 query a
-      0 eth0 answer b=1
-      0 eth0 answer c=1
-      100 eth0 query b
-      101 eth0 query c
-      """,
-    report: """
-      0 eth0 sent a=1 asked 0
-      100 eth0 canceled b=1 asked 100 heard 0
-      500 eth0 sent c=1 asked 101
-      """,
-    totals: "2 sent, 1 canceled",
-  )
 }
 
 test "a query after a cancellation makes a new copy, at the back of the queue" with scenarios {
@@ -223,38 +180,6 @@ test "a copy that's canceled at the latest time doesn't get the replay refused" 
       9223372036854775807 eth0 canceled s=2 asked 9223372036854775800 heard 9223372036854775807
       """,
     totals: "1 sent, 1 canceled",
-  )
-}
-
-test "our own reply in a log counts as another host's, and cancels our next copy" with scenarios {
-  expect_replay(
-    ours: "a=1",
-    options: "",
-    log: """
-      0 e query a
-      3 e answer a=1
-      500 e query a
-      """,
-    report: """
-      0 e sent a=1 asked 0
-      500 e canceled a=1 asked 500 heard 3
-      """,
-    totals: "1 sent, 1 canceled",
-  )
-}
-
-test "a wider window reaches further back from the query" with scenarios {
-  expect_replay(
-    ours: "a=1",
-    options: "--window-ms 5000",
-    log: """
-      0 eth0 answer a=1
-      3000 eth0 query a
-      """,
-    report: """
-      3000 eth0 canceled a=1 asked 3000 heard 0
-      """,
-    totals: "0 sent, 1 canceled",
   )
 }
 

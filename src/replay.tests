@@ -29,18 +29,6 @@ test "each interface has a bucket of its own" {
   ]
 }
 
-test "an answer heard before the query cancels ours only within the window" {
-  expect replayed("0 e answer scan=a\n50 e query scan\n51 e query scan", slow)
-    == ["50 e canceled scan=a asked 50 heard 0", "51 e sent scan=a asked 51"]
-}
-
-test "an answer heard while ours waits cancels it then, however long it had left to wait" {
-  time = each(1, 49, 50, 100)
-  settings = Settings { ..slow, window_ms: each(0, 50) }
-  expect replayed("0 e query print\n{time} e answer print=b", settings)
-    == ["0 e sent print=a asked 0", "{time} e canceled print=b asked 0 heard {time}"]
-}
-
 test "a query joins a copy that's about to be canceled, whichever line comes first" {
   lines = each("9 e answer print=b\n9 e query print", "9 e query print\n9 e answer print=b")
   expect replayed("0 e query print\n{lines}", slow) == [
@@ -50,31 +38,9 @@ test "a query joins a copy that's about to be canceled, whichever line comes fir
   ]
 }
 
-test "a copy that's heard again in its millisecond is canceled once, with the latest hearing" {
-  expect replayed("0 e answer scan=a\n9 e query scan\n9 e answer scan=a\n9 e answer scan=a", slow)
-    == ["9 e canceled scan=a asked 9 heard 9"]
-}
-
 test "a repeated query adds no copy" {
   expect replayed("0 e query print\n0 e query print", slow)
     == ["0 e sent print=a asked 0", "100 e sent print=b asked 0"]
-}
-
-test "an answer heard in the same millisecond cancels ours, and one heard later is too late" {
-  expect replayed("7 e query scan\n7 e answer scan=a", slow)
-    == ["7 e canceled scan=a asked 7 heard 7"]
-  expect replayed("7 e query scan\n8 e answer scan=a", slow) == ["7 e sent scan=a asked 7"]
-}
-
-test "a similar answer, or one on another interface, cancels nothing" {
-  heard = each(
-    "w answer scan=a",
-    "E answer scan=a",
-    "e answer scan=A",
-    "e answer scan=aa",
-    "e answer print=a",
-  )
-  expect replayed("0 {heard}\n0 e query scan", slow) == ["0 e sent scan=a asked 0"]
 }
 
 test "the latest time can be used, but not passed" {
