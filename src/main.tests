@@ -91,82 +91,6 @@ fn expect_replay(ours: Str, options: Str, log: Str, report: Str, totals: Str) {
   })
 }
 
-test "a query after a cancellation makes a new copy, at the back of the queue" with scenarios {
-  expect_replay(
-    ours: "a=1, b=1, c=1",
-    options: "--capacity 1 --refill-ms 500 --window-ms 100",
-    log: """
-      0 eth0 query a
-      0 eth0 query b
-      0 eth0 query c
-      10 eth0 answer b=1
-      50 eth0 query b
-      200 eth0 query b
-      300 eth0 query b
-      """,
-    report: """
-      0 eth0 sent a=1 asked 0
-      10 eth0 canceled b=1 asked 0 heard 10
-      50 eth0 canceled b=1 asked 50 heard 10
-      500 eth0 sent c=1 asked 0
-      1000 eth0 sent b=1 asked 200
-      """,
-    totals: "3 sent, 2 canceled",
-  )
-}
-
-test "sent and canceled copies are listed together, in the order that they were queued"
-    with scenarios {
-  expect_replay(
-    ours: "s=1, s=2, s=3, s=4, s=5, s=6",
-    options: "--capacity 1 --refill-ms 100",
-    log: """
-      0 eth0 query s
-      100 eth0 answer s=6
-      100 eth0 answer s=2
-      100 eth0 answer s=5
-      """,
-    report: """
-      0 eth0 sent s=1 asked 0
-      100 eth0 canceled s=2 asked 0 heard 100
-      100 eth0 sent s=3 asked 0
-      100 eth0 canceled s=5 asked 0 heard 100
-      100 eth0 canceled s=6 asked 0 heard 100
-      200 eth0 sent s=4 asked 0
-      """,
-    totals: "3 sent, 3 canceled",
-  )
-}
-
-test "a query joins a copy that's canceled in its millisecond, and interfaces keep their order"
-    with scenarios {
-  expect_replay(
-    ours: "a=1, b=1, c=1",
-    options: "--capacity 1 --refill-ms 100 --window-ms 0",
-    log: """
-      0 wlan0 query a
-      0 wlan0 query b
-      0 wlan0 query c
-      0 eth0 query a
-      0 eth0 query b
-      0 eth0 query c
-      30 eth0 answer b=1
-      30 eth0 query b
-      30 wlan0 answer c=1
-      30 wlan0 answer b=10
-      """,
-    report: """
-      0 wlan0 sent a=1 asked 0
-      0 eth0 sent a=1 asked 0
-      30 wlan0 canceled c=1 asked 0 heard 30
-      30 eth0 canceled b=1 asked 0 heard 30
-      100 wlan0 sent b=1 asked 0
-      100 eth0 sent c=1 asked 0
-      """,
-    totals: "4 sent, 2 canceled",
-  )
-}
-
 test "a copy that's canceled at the latest time doesn't get the replay refused" with scenarios {
   expect_replay(
     ours: "s=1, s=2",

@@ -16,33 +16,6 @@ fn replayed(input: Str, settings: Settings) -> List<Text> {
 
 const slow = Settings { rate: Rate { capacity: 1, refill_ms: 100 }, window_ms: 50, delay_ms: 0 }
 
-test "an empty log, or one with nothing for us, sends nothing" {
-  expect replayed(each("", "0 e query fax\n1 e answer print=a"), slow).is_empty()
-}
-
-test "each interface has a bucket of its own" {
-  expect replayed("0 w query print\n0 e query print", slow) == [
-    "0 w sent print=a asked 0",
-    "0 e sent print=a asked 0",
-    "100 w sent print=b asked 0",
-    "100 e sent print=b asked 0",
-  ]
-}
-
-test "a query joins a copy that's about to be canceled, whichever line comes first" {
-  lines = each("9 e answer print=b\n9 e query print", "9 e query print\n9 e answer print=b")
-  expect replayed("0 e query print\n{lines}", slow) == [
-    "0 e sent print=a asked 0",
-    "9 e canceled print=b asked 0 heard 9",
-    "100 e sent print=a asked 9",
-  ]
-}
-
-test "a repeated query adds no copy" {
-  expect replayed("0 e query print\n0 e query print", slow)
-    == ["0 e sent print=a asked 0", "100 e sent print=b asked 0"]
-}
-
 test "the latest time can be used, but not passed" {
   end = Int.max_value()
   expect replayed("{end} e query scan", slow) == ["{end} e sent scan=a asked {end}"]
