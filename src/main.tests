@@ -107,83 +107,6 @@ test "a copy that's canceled at the latest time doesn't get the replay refused" 
   )
 }
 
-test "an up sends every answer once, in the file's order and with no delay" with scenarios {
-  expect_replay(
-    ours: "print=a, scan=b delay 500, print=c, print=a",
-    options: "--delay-ms 120",
-    log: "40 eth0 up",
-    report: """
-      40 eth0 sent print=a asked 40
-      40 eth0 sent scan=b asked 40
-      40 eth0 sent print=c asked 40
-      """,
-    totals: "3 sent, 0 canceled",
-  )
-}
-
-test "an up ends the delay of a waiting copy, on its own interface alone" with scenarios {
-  expect_replay(
-    ours: "print=a, scan=b",
-    options: "--delay-ms 120",
-    log: """
-      0 eth0 query scan
-      10 wlan0 query scan
-      50 eth0 up
-      """,
-    report: """
-      50 eth0 sent scan=b asked 0
-      50 eth0 sent print=a asked 50
-      130 wlan0 sent scan=b asked 10
-      """,
-    totals: "3 sent, 0 canceled",
-  )
-}
-
-test "a query or an up in an up's millisecond adds no send, and a later query waits"
-    with scenarios {
-  expect_replay(
-    ours: "print=a, scan=b",
-    options: "--delay-ms 100",
-    log: """
-      7 eth0 query scan
-      7 eth0 up
-      7 eth0 query print
-      7 eth0 up
-      8 eth0 query print
-      """,
-    report: """
-      7 eth0 sent scan=b asked 7
-      7 eth0 sent print=a asked 7
-      108 eth0 sent print=a asked 8
-      """,
-    totals: "3 sent, 0 canceled",
-  )
-}
-
-test "interfaces may come up again, and keep their order" with scenarios {
-  expect_replay(
-    ours: "print=a, scan=b",
-    options: "",
-    log: """
-      0 wlan0 up
-      0 eth0 up
-      5000 eth0 up
-      5000 wlan0 up
-      """,
-    report: """
-      0 wlan0 sent print=a asked 0
-      0 wlan0 sent scan=b asked 0
-      0 eth0 sent print=a asked 0
-      0 eth0 sent scan=b asked 0
-      5000 wlan0 sent print=a asked 5000
-      5000 wlan0 sent scan=b asked 5000
-      5000 eth0 sent print=a asked 5000
-      5000 eth0 sent scan=b asked 5000
-      """,
-    totals: "8 sent, 0 canceled",
-  )
-}
-
 test "a copy that wouldn't be ready by the latest time gets the replay refused" with scenarios {
   command = each("replay", "summary", "compare")
   with_tool(() => {

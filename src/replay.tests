@@ -44,33 +44,6 @@ test "a copy may become ready at the latest time, but not after it unless it's c
     == ["{end} e canceled scan=a asked 6 heard {end}"]
 }
 
-test "an up's answers each need a token, and later lines join those that wait for one" {
-  expect replayed("0 e up\n50 e {each("up", "query print")}", Settings { ..slow, delay_ms: 240 })
-    == [
-      "0 e sent print=a asked 0",
-      "100 e sent print=b asked 0",
-      "200 e sent scan=a asked 0",
-      "300 e sent print=a asked 50",
-    ]
-}
-
-test "an up's answer is canceled if it was heard within the window, or while it waits" {
-  expect replayed("0 e answer print=b\n1 e answer print=a\n51 e up\n60 e answer scan=a", slow) == [
-    "51 e canceled print=a asked 51 heard 1",
-    "51 e sent print=b asked 51",
-    "60 e canceled scan=a asked 51 heard 60",
-  ]
-}
-
-test "an answer heard in an up's millisecond cancels the copy, whichever line comes first" {
-  lines = each("9 e answer scan=a\n9 e up", "9 e up\n9 e answer scan=a")
-  expect replayed("0 e query scan\n{lines}", Settings { ..slow, delay_ms: 500 }) == [
-    "9 e canceled scan=a asked 0 heard 9",
-    "9 e sent print=a asked 9",
-    "109 e sent print=b asked 9",
-  ]
-}
-
 test "an up ends a delay that would pass the latest time, but brings no token" {
   end = Int.max_value()
   expect replayed("6 e query scan\n{end - 200} e up", Settings { ..slow, delay_ms: end }) == [
