@@ -1,5 +1,6 @@
-// These tests run the real main on a simulated machine.
-import server/scenarios { CommandResult, run_command, start_command, write_file }
+// The ways to run the real main on a simulated machine, and the tests of its command line. The
+// other tests that run it are in src/end_to_end/, which has a file for each subject.
+import server/scenarios { CommandResult, run_command, start_command }
 
 const example_services: [u8] = embed "../examples/services.txt"
 pub const example_log: [u8] = embed "../examples/office.txt"
@@ -77,44 +78,6 @@ test "by default the window is 1000 ms, and the set is the hash table" with scen
     == "1000 e canceled scan=a asked 1000 heard 0\n1001 e sent scan=a asked 1001\n"
   with_tool(() => {
     expect run_command("replay --help").stdout.contains("(hash by default)")
-  })
-}
-
-// Replays the log with each design. `ours` has our answers, with commas between them.
-fn expect_replay(ours: Str, options: Str, log: Str, report: Str, totals: Str) {
-  services = ours.replace(", ", "\n") + "\n"
-  scenarios.run(main, autostart: false, files: [("ours", services.bytes)], () => {
-    for set in ["hash", "sorted"] {
-      expect run_command("replay ours - --set {set} {options}", input: "{log}\n")
-        == CommandResult { stdout: "{report}\n", stderr: "{totals}\n" }
-    }
-  })
-}
-
-test "a copy that's canceled at the latest time doesn't get the replay refused" with scenarios {
-  expect_replay(
-    ours: "s=1, s=2",
-    options: "--capacity 1",
-    log: """
-      9223372036854775800 eth0 query s
-      9223372036854775807 eth0 answer s=2
-      """,
-    report: """
-      9223372036854775800 eth0 sent s=1 asked 9223372036854775800
-      9223372036854775807 eth0 canceled s=2 asked 9223372036854775800 heard 9223372036854775807
-      """,
-    totals: "1 sent, 1 canceled",
-  )
-}
-
-test "a copy that wouldn't be ready by the latest time gets the replay refused" with scenarios {
-  command = each("replay", "summary", "compare")
-  with_tool(() => {
-    input = "9223372036854775800 eth0 query scan\n"
-    expect run_command("{command} ours - --delay-ms 8", input: input) == CommandResult {
-      exit_code: 1,
-      stderr: "suppressor: an answer would have to wait past the latest time, 2^63 - 1\n",
-    }
   })
 }
 
