@@ -3,7 +3,8 @@ import server/scenarios { CommandResult, run_command, write_file }
 import /src/main { example_log, run_on, with_tool }
 
 test "a file whose lines end in CR alone isn't taken for one long comment" with scenarios {
-  expect run_on("replay", "scan=a\n", "# a capture\r0 e query scan\r") == CommandResult {
+  command = each("replay", "compare")
+  expect run_on(command, "a=1\n", "# a capture\r0 e query a\r") == CommandResult {
     exit_code: 1,
     stderr: "suppressor: -: line 1: lines must end in LF or CR LF, and not in CR alone\n",
   }
@@ -14,6 +15,7 @@ test "an answer of ours isn't lost to bytes that an editor doesn't show" with sc
   (file, line_number, bytes) = each(
     ("\u{feff}print=a\n\u{feff}scan=a\n", 2, "a character that doesn't show, U+FEFF"),
     ("print=a delay 5\u{feff}scan=a\n", 1, "a zero byte or a stray byte-order mark"),
+    ("a=1 delay 5\u{feff}b=1\n", 1, "a zero byte or a stray byte-order mark"),
     ("s\u{0}c\u{0}a\u{0}n\u{0}=\u{0}a\u{0}", 1, "a zero byte or a stray byte-order mark"),
   )
   with_tool(() => {
@@ -58,6 +60,15 @@ test "a comment or another host may have such characters, and a name may have ot
   expect run_on("replay", "# pasted\u{a0}here\na=voilà\nb=1\u{200c}2\n", input) == CommandResult {
     stdout: "2 réseau sent a=voilà asked 2\n2 réseau canceled b=1\u{200c}2 asked 2 heard 0\n",
     stderr: "1 sent, 1 canceled\n",
+  }
+}
+
+test "a mark at the start, CR LF, tabs, form feeds and padded numbers aren't damage"
+    with scenarios {
+  ours = "\u{feff}# ours\r\na=1\tdelay 05 \r\n\r\na=2\r\na=1 delay 5\r\n"
+  expect run_on("replay", ours, "\u{feff}007\te  query\u{c}a\r\n") == CommandResult {
+    stdout: "7 e sent a=2 asked 7\n12 e sent a=1 asked 7\n",
+    stderr: "2 sent, 0 canceled\n",
   }
 }
 

@@ -49,3 +49,12 @@ test "an answer that's listed with and without a delay is a mistake in the input
       + " lines, or none on either\n",
   }
 }
+
+test "a line with two mistakes gets one message" with scenarios {
+  (log, message) = each(
+    ("5 e up\n4 e reply a\n", "line 2: the time is earlier than the one before it"),
+    ("x e up a\n", "line 1: expected TIME INTERFACE up, with nothing after it"),
+  )
+  expect run_on("replay", "a=1\n", log)
+    == CommandResult { exit_code: 1, stderr: "suppressor: -: {message}\n" }
+}

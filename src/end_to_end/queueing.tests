@@ -16,6 +16,21 @@ test "each interface has a bucket of its own" with scenarios {
   ]
 }
 
+test "a long silence fills the bucket only to its capacity" with scenarios {
+  log: List<Text> = ["0 e query s", "150 e query s", "90000 e query s"]
+  expect replayed(["s=1", "s=2", "s=3"], "--capacity 2 --refill-ms 100", log) == [
+    "0 e sent s=1 asked 0",
+    "0 e sent s=2 asked 0",
+    "100 e sent s=3 asked 0",
+    "200 e sent s=1 asked 150",
+    "300 e sent s=2 asked 150",
+    "400 e sent s=3 asked 150",
+    "90000 e sent s=1 asked 90000",
+    "90000 e sent s=2 asked 90000",
+    "90100 e sent s=3 asked 90000",
+  ]
+}
+
 test "a repeated query adds no copy" with scenarios {
   expect replayed(three_answers, slow, ["0 e query print", "0 e query print"])
     == ["0 e sent print=a asked 0", "100 e sent print=b asked 0"]

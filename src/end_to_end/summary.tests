@@ -53,3 +53,11 @@ test "summary and compare count an up's sends like any others" with scenarios {
   expect result.exit_code == 0
   expect result.stdout.starts_with("4 events, and both designs agree: 4 sent, 0 canceled\n")
 }
+
+test "summary counts each repeated send once, within the user's window" with scenarios {
+  log = "0 e query a\n20 e query a\n30 e query a\n70 e answer a=1\n71 e answer a=1\n"
+  expect run_on("summary --window-ms 50 --set sorted", "a=1\n", log) == CommandResult {
+    stdout: "e sent 3 canceled 0 repeated 2 longest-wait 0\n",
+    stderr: "3 sent, 0 canceled\n",
+  }
+}

@@ -99,3 +99,17 @@ test "an answer heard in an up's millisecond cancels the copy, whichever line co
     "109 e sent print=b asked 9",
   ]
 }
+
+test "a second up joins the copy that still waits, and makes new ones of the rest" with scenarios {
+  options = "--capacity 2 --refill-ms 100 --delay-ms 500"
+  expect replayed(["a=1", "b=1", "c=1", "d=1"], options, ["0 e answer b=1", "900 e up", "950 e up"])
+    == [
+      "900 e sent a=1 asked 900",
+      "900 e canceled b=1 asked 900 heard 0",
+      "900 e sent c=1 asked 900",
+      "950 e canceled b=1 asked 950 heard 0",
+      "1000 e sent d=1 asked 900",
+      "1100 e sent a=1 asked 950",
+      "1200 e sent c=1 asked 950",
+    ]
+}
