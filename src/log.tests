@@ -67,18 +67,38 @@ test "a bad line is refused, with its number" {
   expect events("5 eth0 query scan\n\n{line}") fails BadLine { number: 3, problem }
 }
 
+// Each line also has a mistake that comes later in the order above `Log.parse`.
+test "a line with several mistakes is refused for the first that's looked for" {
+  (line, problem) = each(
+    ("5 \u{1}e up\u{0}", Problem.hidden_bytes),
+    ("5 \u{1}e", Problem.hidden_character('\u{1}')),
+    ("x \u{1}e up a", Problem.hidden_character('\u{1}')),
+    ("x e up a", Problem.bad_up),
+    ("x e query", Problem.bad_fields),
+    ("4 e reply a b", Problem.bad_fields),
+    ("up a b c", Problem.bad_time),
+    ("x e query a=1", Problem.bad_time),
+    ("4 e reply a", Problem.out_of_order),
+    ("4 e query a=1", Problem.out_of_order),
+    ("4 e answer a", Problem.out_of_order),
+  )
+  expect events("5 e up\n{line}") fails BadLine { number: 2, problem }
+}
+
 const readme: Str = embed "../README.md"
 
 test "a line of no known kind is told of every form that the README gives" {
   forms = readme.lines().filter(line => line.starts_with("    TIME ")).map(line => line.trim())
   expect forms.size >= 3
 
-  start = each("0", "up", "0 up", "e up", "0 e UP", "0 e upp", "0 e Query", "0 e reply")
-  line = start + each("", " a", " a=1", " a b c")
+  var mistyped: List<Text> = ["up", "up a", "up a=1"]
+  for start in ["0", "0 up", "e up", "0 e UP", "0 e upp", "0 e Query", "0 e reply"] {
+    for rest in ["", " a", " a=1", " a b c"] { mistyped.push(start + rest) }
+  }
 
-  // In a line of four words, a bad time is reported before its kind.
-  problem: Problem = if line == "up a b c" { :bad_time } else { :bad_fields }
-  expect events(line) fails BadLine { number: 1, problem }
+  for line in mistyped {
+    expect events(line) fails BadLine { number: 1, problem: :bad_fields }
+  }
 
   message = "{BadLine { number: 1, problem: :bad_fields }}"
   for form in forms { expect message.contains(form) }
