@@ -44,6 +44,12 @@ pub spec fn ups_ask_for_all(events: [Event]) -> Bool {
   }
 }
 
+// A line with several mistakes is refused for the first of these that it has:
+// 1. a zero byte
+// 2. a character that doesn't show in the interface's name
+// 3. too few words or too many
+// 4. a time that isn't a number, or is earlier than the one before it
+// 5. an unknown kind, or a subject that doesn't suit its kind
 pub fn Log.parse(input: [u8], offered: Services) -> Log {
   claim if input.has(0) { fails }
 
@@ -66,44 +72,61 @@ pub fn Log.parse(input: [u8], offered: Services) -> Log {
     var words = line.text.words()
     digits = words.next() else fail line.bad(:bad_fields)
     name = words.next() else fail line.bad(:bad_fields)
-    next_id = ids.size
-    interface = ids.get_or_insert(name, next_id)
-    if interface == next_id { names.check(name, line) }
-
-    kind = words.next() else fail line.bad(:bad_fields)
-    subject = words.next()
-    if kind == "up" {
-      if subject is not none { fail line.bad(:bad_up) }
-    } else if subject is none or words.next() is not none {
-      fail line.bad(:bad_fields)
-    }
-
+    interface = number_interface(edit ids, name, line)
+    form = read_form(edit words, line)
     time = digits.parse_digits(10) else fail line.bad(:bad_time)
     if events.last() is some(previous) and time < previous.time { fail line.bad(:out_of_order) }
-    message: Message = if subject is some(word) {
-      parse_message(line, kind, word, offered)
-    } else {
-      :up(offered.all)
-    }
-
-    events.push(Event { time, interface, message })
+    events.push(Event { time, interface, message: form.message(line, offered) })
   }
 
   Log { interfaces: ids.keys(), events }
 }
 
-fn parse_message(line: Line, kind: [u8], subject: [u8], offered: Services) -> Message {
-  claim if succeeds {
-    result is not :up(_) and every answer in result.asked() { offered.all.has(answer) }
+// Returns the interface's number, which is the next one if its name is new. Only a new name has to
+// be checked, since the others passed on their first line, and a log may repeat one millions of
+// times.
+fn number_interface(edit ids: Map<List<u8>, InterfaceId>, name: [u8], line: Line) -> InterfaceId {
+  next_id = ids.size
+  interface = ids.get_or_insert(name, next_id)
+  is_new = interface == next_id
+  if is_new { names.check(name, line) }
+  interface
+}
+
+// The words after a line's interface, once they've been counted. A kind that's `unknown` isn't
+// refused yet, since a bad time is reported ahead of it.
+type Form = query(service: [u8]) | answer([u8]) | up | unknown
+
+// Nothing follows an `up`, and one word follows any other kind.
+fn read_form(edit words: ByteWordParts, line: Line) -> Form {
+  kind = words.next() else fail line.bad(:bad_fields)
+  if kind == "up" {
+    if words.next() is not none { fail line.bad(:bad_up) }
+    return :up
   }
 
+  subject = words.next() else fail line.bad(:bad_fields)
+  if words.next() is not none { fail line.bad(:bad_fields) }
   if kind == "query" {
-    if subject.has('=') { fail line.bad(:bad_query) }
-    :query(offered.answers_for(subject))
+    :query(subject)
   } else if kind == "answer" {
-    if services.service_of(subject) is none { fail line.bad(:bad_answer) }
     :answer(subject)
   } else {
-    fail line.bad(:bad_fields)
+    :unknown
+  }
+}
+
+fn Form.message(self, line: Line, offered: Services) -> Message {
+  match self {
+    :query(service) => {
+      if service.has('=') { fail line.bad(:bad_query) }
+      :query(offered.answers_for(service))
+    }
+    :answer(heard) => {
+      if services.service_of(heard) is none { fail line.bad(:bad_answer) }
+      :answer(heard)
+    }
+    :up => :up(offered.all)
+    :unknown => fail line.bad(:bad_fields)
   }
 }
