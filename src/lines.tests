@@ -90,7 +90,7 @@ test "a services file is refused at its first zero, wherever a block of them fal
   for start in 0..sample_services.size {
     for size in 1..=sample_services.size {
       (file, number) = zeroed(sample_services, start, size)
-      expect Services.parse(file) fails BadLine { number, problem: :hidden_bytes }
+      expect Services.parse(file) fails BadLine { number, problem: :zero_byte }
     }
   }
 }
@@ -101,7 +101,7 @@ test "a log is refused at its first zero, wherever a block of them falls" {
   for start in 0..sample_log.size {
     for size in 1..=sample_log.size {
       (file, number) = zeroed(sample_log, start, size)
-      expect Log.parse(file, offered) fails BadLine { number, problem: :hidden_bytes }
+      expect Log.parse(file, offered) fails BadLine { number, problem: :zero_byte }
     }
   }
 }

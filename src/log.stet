@@ -1,7 +1,7 @@
 // A recorded log of each interface's queries and answers, and of when it came up.
 import ./bucket { Millis }
+import ./damage
 import ./lines { Line }
-import ./names
 import ./services { AnswerId, Services }
 
 // Interfaces are numbered in the order that the log first names them.
@@ -25,7 +25,7 @@ pub data Event { time: Millis, interface: InterfaceId, message: Message }
 pub type Log { pub readonly interfaces: List<List<u8>>, pub readonly events: List<Event> }
   claim is_in_order(@events) and ups_ask_for_all(@events)
   claim every event in @events { event.interface < @interfaces.size }
-  claim every name in @interfaces { names.is_visible(name) }
+  claim every name in @interfaces { damage.is_visible(name) }
 
 pub spec fn is_in_order(events: [Event]) -> Bool {
   every later in 0..events.size {
@@ -62,7 +62,7 @@ pub fn Log.parse(input: [u8], offered: Services) -> Log {
 
   var ids = Map<List<u8>, InterfaceId>(), events = List<Event>()
   for line in lines.of(input) {
-    invariant every name, id in ids { id < ids.size and names.is_visible(name) }
+    invariant every name, id in ids { id < ids.size and damage.is_visible(name) }
     invariant every event in events { event.interface < ids.size }
     invariant every event in events {
       (if event.message is :up(all) { all == offered.all })
@@ -89,7 +89,7 @@ fn number_interface(edit ids: Map<List<u8>, InterfaceId>, name: [u8], line: Line
   next_id = ids.size
   interface = ids.get_or_insert(name, next_id)
   is_new = interface == next_id
-  if is_new { names.check(name, line) }
+  if is_new and damage.in_name(name) is some(problem) { fail line.bad(problem) }
   interface
 }
 

@@ -1,4 +1,5 @@
-import ./lines { BadLine, Problem }
+import ./lines { BadLine }
+import ./problem { Problem }
 
 // Describes each event. A query or an `up` is shown with the number of answers that we have for it.
 fn events(input: [u8]) -> List<Text> {
@@ -37,7 +38,7 @@ test "another host's odd bytes don't spoil the log" {
 test "a comment can't hide the first line of a log that was joined on" {
   expect events("# no line end\u{feff}0 eth0 query print") fails BadLine {
     number: 1,
-    problem: :hidden_bytes,
+    problem: :stray_mark,
   }
 }
 
@@ -70,7 +71,7 @@ test "a bad line is refused, with its number" {
 // Each line also has a mistake that comes later in the order above `Log.parse`.
 test "a line with several mistakes is refused for the first that's looked for" {
   (line, problem) = each(
-    ("5 \u{1}e up\u{0}", Problem.hidden_bytes),
+    ("5 \u{1}e up\u{0}", Problem.zero_byte),
     ("5 \u{1}e", Problem.hidden_character('\u{1}')),
     ("x \u{1}e up a", Problem.hidden_character('\u{1}')),
     ("x e up a", Problem.bad_up),

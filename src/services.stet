@@ -1,7 +1,7 @@
 // The services that we offer, and our answers for each.
 import ./bucket { Millis }
+import ./damage
 import ./lines { Line }
-import ./names
 
 pub type AnswerId = index of Services.answers
 
@@ -17,7 +17,7 @@ pub type Services {
   claim @all.size == @answers.size and every index, id in @all { Int(id) == index }
   claim is_index(@by_service, @answers)
   claim has_each_id(@ids, @answers)
-  claim every answer in @answers { names.is_visible(answer) }
+  claim every answer in @answers { damage.is_visible(answer) }
 
 spec fn has_each_id(ids: Map<List<u8>, AnswerId>, answers: [List<u8>]) -> Bool {
   (every answer, id in ids { Int(id) < answers.size and answers[Int(id)] == answer })
@@ -77,12 +77,10 @@ pub fn Services.parse(input: [u8]) -> Services {
 fn parse_line(line: Line) -> ([u8], Millis?) {
   var words = line.text.words()
   answer = words.next() else panic("a blank line wasn't skipped")
-  names.check(answer, line)
-  line.refuse_stray_mark()
-  keyword = words.next() else return (answer, none)
+  if damage.in_services_line(line.text, answer) is some(problem) { fail line.bad(problem) }
 
-  // A CR would pass for a space, and join what an editor may show as two lines.
-  if keyword != "delay" or line.text.has('\r') { fail line.bad(:bad_answer) }
+  keyword = words.next() else return (answer, none)
+  if keyword != "delay" { fail line.bad(:bad_answer) }
   digits = words.next() else fail line.bad(:bad_delay)
   delay_ms = digits.parse_digits(10) else fail line.bad(:bad_delay)
   if words.next() is not none { fail line.bad(:bad_delay) }

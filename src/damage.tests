@@ -1,4 +1,5 @@
 // Both readers refuse a name exactly when it has one of the listed characters.
+import ./lines { BadLine }
 import ./log { Log }
 import ./services { Services }
 
@@ -118,4 +119,17 @@ test "a tab, a form feed or a CR still separates words" {
 
   // An editor may show that CR as a line end.
   expect (services_verdict("a=1{gap}delay{gap}5") == "accepted") == (gap != "\r")
+}
+
+test "a line that's damaged in two ways is refused for the first that's looked for" {
+  (line, problem) = each(
+    ("# a\rb\u{0}", Problem.zero_byte),
+    ("# a\u{feff}b\rc", Problem.lone_cr),
+    ("a=\u{1}1 \u{0}", Problem.zero_byte),
+    ("a=\u{feff}1", Problem.hidden_character('\u{feff}')),
+    ("a=\u{1}1\r\u{feff}b=1", Problem.hidden_character('\u{1}')),
+    ("a=1\r\u{feff}b=1", Problem.stray_mark),
+    ("a=1 delay x\rb=1", Problem.bad_answer),
+  )
+  expect Services.parse(line) fails BadLine { number: 1, problem }
 }
