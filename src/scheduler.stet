@@ -17,70 +17,6 @@ type Scheduler {
   schedule: Schedule = [],
 }
 
-// What holds between calls. It can't be a claim on the type, since helpers break it for a while.
-spec fn Scheduler.is_sound(self) -> Bool {
-  has_each_turn(@turns.items(), @outboxes)
-    and is_heap(@turns.items(), is_before)
-    and is_listed_in_order(@schedule)
-    and (every entry in @schedule { entry.0 < @outboxes.size })
-    and (every entry in @schedule {
-      every turn in @turns.items() { is_no_later(entry, turn.time, turn.interface) }
-    })
-    and @keeps_buckets()
-}
-
-// Each bucket has the user's rate, and has paid for each of its interface's sends.
-spec fn Scheduler.keeps_buckets(self) -> Bool {
-  every interface, outbox in @outboxes {
-    outbox.bucket.rate == @settings.rate and outbox.bucket.spent == send_times(@schedule, interface)
-  }
-}
-
-// There's a turn for each outbox at the time that it's due. A line of the log can move that
-// time, and the old turn is then left in the heap for a while.
-spec fn has_each_turn(turns: [Turn], outboxes: [Outbox]) -> Bool {
-  (every turn in turns { turn.interface < outboxes.size }) and every interface, outbox in outboxes {
-    if outbox.has_turn() {
-      any turn in turns { turn.interface == interface and turn.time == outbox.due_at() }
-    }
-  }
-}
-
-// The turns before `now` have been taken, and no others.
-spec fn Scheduler.has_reached(self, now: Int) -> Bool {
-  (every entry in @schedule { entry.1.time < now })
-    and (every turn in @turns.items() { turn.time >= now })
-    and every outbox in @outboxes { outbox.clock <= now }
-}
-
-spec fn Scheduler.is_for_same_replay(self, other: Scheduler) -> Bool {
-  identical(@log, other.log)
-    and identical(@offered, other.offered)
-    and @settings == other.settings
-    and @outboxes.size == other.outboxes.size
-}
-
-spec fn Scheduler.given(self, interface: Int) -> Given {
-  given(@log, @offered, @settings, interface)
-}
-
-// How far an interface has got with its plan.
-spec fn Scheduler.plan(self, interface: Int) -> Plan {
-  outbox = @outboxes.get(interface) else return Plan {}
-  Plan {
-    full_at: outbox.bucket.full_at(),
-    clock: outbox.clock,
-    waiting: outbox.waiting(),
-    decided: decisions_on(@schedule, interface),
-  }
-}
-
-spec fn Scheduler.changes_only(self, interface: Int, before: Scheduler) -> Bool {
-  @is_for_same_replay(before) and every other in 0..@outboxes.size {
-    other == interface or @plan(other) == before.plan(other)
-  }
-}
-
 // Queues a copy of each answer, unless one is already waiting, which then serves this query too.
 // The set has taken in the first `seen` events.
 fn Scheduler.queue_all(
@@ -113,22 +49,6 @@ fn Scheduler.queue_all(
   }
 
   @add_turn(interface, was_due)
-}
-
-// Only the interface's queue has changed, and it isn't due before `now`.
-spec fn Scheduler.is_awaiting_turn(self, interface: Int, now: Int, before: Scheduler) -> Bool {
-  @turns == before.turns
-    and @schedule == before.schedule
-    and @outboxes.size == before.outboxes.size
-    and every each, outbox in @outboxes {
-      if each == interface {
-        identical(outbox.bucket, before.outboxes[each].bucket)
-          and outbox.clock <= now
-          and (not outbox.has_turn() or outbox.due_at() >= now)
-      } else {
-        identical(outbox, before.outboxes[each])
-      }
-    }
 }
 
 // Returns when the answer was last heard on the interface, if that's within the window.
@@ -199,12 +119,6 @@ fn Scheduler.add_turn(edit self, interface: InterfaceId, was_due: Millis?) {
   if @outboxes[interface].next_turn() is some(time) and was_due != time {
     @turns.push(Turn { time, interface }, is_before)
   }
-}
-
-spec fn Scheduler.waiting_count(self) -> Int {
-  claim result >= 0
-
-  @outboxes.sum(outbox => outbox.waiting().size)
 }
 
 fn Scheduler.take_turns(edit self, through: Int) {
