@@ -2,8 +2,9 @@
 import extra/timing
 import ./hash_table { SecretKey }
 import ./log { Log }
-import ./replay { Design, Schedule, Settings }
+import ./replay { Design, Settings }
 import ./report
+import ./schedule { Schedule }
 import ./services { Services }
 
 // Returns a report for the user. Reading the log and writing the schedule aren't timed.

@@ -10,7 +10,7 @@ pub type SecretKey = [u8; 16]
 const min_slots = 64
 
 // The hash is kept so that a rebuild doesn't have to work it out again.
-data Entry { hash: u64, heard: Heard }
+data TableEntry { hash: u64, heard: Heard }
 
 // A slot is 8 bytes, so a search seldom leaves its cache line. `tag` is the top of the entry's
 // hash, and rules out nearly every other answer without reading its entry.
@@ -20,8 +20,12 @@ const empty = Slot { tag: 0, entry: 0 }
 
 // The number of slots is a power of two, and at most half of them are used. Nothing is removed
 // except by a rebuild, so an empty slot always ends a search.
-pub type HashTable { key: SecretKey, window_ms: Millis, entries: List<Entry>, slots: List<Slot> }
-  where slots.size > 0
+pub type HashTable {
+  key: SecretKey,
+  window_ms: Millis,
+  entries: List<TableEntry>,
+  slots: List<Slot>,
+} where slots.size > 0
   claim is_power_of_two(@slots.size)
   claim every entry in @entries {
     entry.hash == siphash.siphash13(@key, u64(entry.heard.interface), entry.heard.answer)
@@ -36,7 +40,7 @@ spec fn used_count(slots: [Slot]) -> Int { slots.count(slot => slot != empty) }
 spec fn is_power_of_two(n: Int) -> Bool { n > 0 and (n & (n - 1)) == 0 }
 
 // No two entries are of the same answer.
-spec fn are_distinct(entries: [Entry]) -> Bool {
+spec fn are_distinct(entries: [TableEntry]) -> Bool {
   every later in 0..entries.size {
     every earlier in 0..later {
       not entries[earlier].heard.is_of(entries[later].heard.interface, entries[later].heard.answer)
@@ -45,7 +49,7 @@ spec fn are_distinct(entries: [Entry]) -> Bool {
 }
 
 // Each slot in use points at an entry, and each entry can be found.
-spec fn is_index(slots: [Slot], entries: [Entry]) -> Bool {
+spec fn is_index(slots: [Slot], entries: [TableEntry]) -> Bool {
   (every slot in slots { slot == empty or slot.entry < entries.size })
     and every index, entry in entries { leads_to(slots, entry.hash, index) }
 }
@@ -106,7 +110,7 @@ pub HashTable is SuppressionSet {
     at = @find_slot(hash, heard.interface, heard.answer)
     if @slots[at] == empty {
       @slots[at] = Slot { tag: tag_of(hash), entry: u32(@entries.size) }
-      @entries.push(Entry { hash, heard })
+      @entries.push(TableEntry { hash, heard })
     } else {
       @entries[@slots[at].entry].heard.time = heard.time
     }

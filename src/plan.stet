@@ -6,7 +6,8 @@ import ./bucket { Millis, Rate }
 import ./log { Event, is_in_order, ups_ask_for_all }
 import ./outbox { Decision, Outcome }
 import ./queue { Pending, first_ready_at }
-import ./rules { Entry, asks_for, decisions_on, events_on, is_up, last_heard, times_sent, uses_all }
+import ./rules { asks_for, decisions_on, events_on, is_up, last_heard, times_sent, uses_all }
+import ./schedule { Entry }
 import ./services { AnswerId }
 
 // All that an interface's decisions depend on.

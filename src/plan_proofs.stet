@@ -40,7 +40,7 @@ spec fn Given.allows(self, entry: Entry) -> Bool {
 
 spec fn Plan.is_justified(self, given: Given, seen: Int) -> Bool {
   (every pending in @waiting { given.explains(pending, @clock, seen) })
-    and every decision in @decided { given.allows((given.interface, decision)) }
+    and every decision in @decided { given.allows(Entry { interface: given.interface, decision }) }
 }
 
 // A query at `time` has had the answer decided, or has a copy of it waiting.
@@ -168,7 +168,9 @@ proof fn plan_keeps_rules(given: Given) {
 
 // One of the plan's decisions is right for the log.
 pub proof fn decision_is_right(given: Given, entry: Entry) {
-  require is_in_order(given.events), entry.0 == given.interface, given.plan().decided.has(entry.1)
+  require is_in_order(given.events),
+    entry.interface == given.interface,
+    given.plan().decided.has(entry.decision)
   claim rules.is_no_echo(entry, given.events, given.answers, given.window_ms)
   claim rules.is_fair_cancel(entry, given.events, given.answers, given.window_ms)
   claim rules.is_prompt_cancel(entry, given.events, given.answers, given.window_ms)

@@ -4,18 +4,16 @@ part replay_proofs, scheduler, scheduler_proofs
 import ./bucket { Millis, Rate }
 import ./hash_table { HashTable, SecretKey }
 import ./log { Event, InterfaceId, Log }
-import ./outbox { Decision, OutOfTime, Outbox }
+import ./outbox { OutOfTime, Outbox }
 import ./plan { Given, Plan }
-import ./rules { Entry, decisions_on, is_listed_in_order, is_no_later, keeps_to, send_times }
+import ./rules { decisions_on, is_listed_in_order, is_no_later, keeps_to, send_times }
+import ./schedule { Entry, Schedule }
 import ./services { AnswerId, Services }
 import ./sorted_list { SortedList }
 import ./suppression { Heard, SuppressionSet, is_recent, is_up_to_date }
 
 // `delay_ms` is for the answers that have no delay of their own.
 pub data Settings { rate: Rate, window_ms: Millis, delay_ms: Millis }
-
-// In order of time, and then of interface.
-pub type Schedule = List<(InterfaceId, Decision)>
 
 pub type Design = hash | sorted
 
@@ -40,7 +38,7 @@ pub spec fn follows_plans(
   settings: Settings,
 ) -> Bool {
   is_listed_in_order(schedule)
-    and (every entry in schedule { entry.0 < log.interfaces.size })
+    and (every entry in schedule { entry.interface < log.interfaces.size })
     and every interface in 0..log.interfaces.size {
       decisions_on(schedule, interface) == given(log, offered, settings, interface).plan().decided
     }
@@ -77,7 +75,7 @@ pub fn run(
   claim if succeeds {
     every entry in result {
       spec ready = rules.ready_at(entry, log.events, offered.delays, settings.delay_ms)
-      rules.is_on_time(entry.1, ready, settings.rate, send_times(result, entry.0))
+      rules.is_on_time(entry.decision, ready, settings.rate, send_times(result, entry.interface))
     }
   }
 

@@ -10,15 +10,15 @@ proof fn plans_keep_rules(schedule: [Entry], log: Log, offered: Services, settin
       and rules.is_prompt_cancel(entry, log.events, offered.answers, settings.window_ms)
       and rules.was_asked_for(entry, log.events)
   } by {
-    plan.decision_is_right(given(log, offered, settings, entry.0), entry)
+    plan.decision_is_right(given(log, offered, settings, entry.interface), entry)
   }
 
   claim every entry in schedule {
     spec ready = rules.ready_at(entry, log.events, offered.delays, settings.delay_ms)
-    rules.is_on_time(entry.1, ready, settings.rate, send_times(schedule, entry.0))
+    rules.is_on_time(entry.decision, ready, settings.rate, send_times(schedule, entry.interface))
   } by {
-    rules.sends_are_listed(schedule, entry.0)
-    plan.decision_is_on_time(given(log, offered, settings, entry.0), entry)
+    rules.sends_are_listed(schedule, entry.interface)
+    plan.decision_is_on_time(given(log, offered, settings, entry.interface), entry)
   }
 
   claim every interface in 0..log.interfaces.size {

@@ -1,13 +1,13 @@
 // Writes a schedule as text, a line for each decision or a summary for each interface.
 import ./log { Log }
-import ./replay { Schedule }
+import ./schedule { Entry, Schedule }
 import ./services { Services }
 import ./summary { Tally }
 
 // Passes each line to `write`, with its newline.
 pub fn each_line<E>(schedule: Schedule, log: Log, offered: Services, write: fn([u8]) fails E) {
   var line = List<u8>()
-  for (interface, decision) in schedule {
+  for Entry { interface, decision } in schedule {
     line.clear()
     line.extend_number(decision.time, 10)
     line.push(' ')
@@ -41,6 +41,6 @@ pub fn each_tally<E>(tallies: [Tally], log: Log, write: fn([u8]) fails E) {
 }
 
 pub fn totals(schedule: Schedule) -> Text {
-  sent = schedule.count(((_, decision)) => decision.outcome is :sent)
+  sent = schedule.count(entry => entry.decision.outcome is :sent)
   "{sent} sent, {schedule.size - sent} canceled"
 }

@@ -2,28 +2,26 @@
 part rules_proofs
 
 import ./bucket { Millis, Rate }
-import ./log { Event, InterfaceId }
+import ./log { Event }
 import ./outbox { Decision }
+import ./schedule { Entry }
 import ./services { AnswerId }
-
-// A line of a schedule.
-pub type Entry = (InterfaceId, Decision)
 
 // By time, and then by interface.
 pub spec fn is_listed_in_order(schedule: [Entry]) -> Bool {
   every later in 0..schedule.size {
     every earlier in 0..later {
-      is_no_later(schedule[earlier], schedule[later].1.time, schedule[later].0)
+      is_no_later(schedule[earlier], schedule[later].decision.time, schedule[later].interface)
     }
   }
 }
 
 pub spec fn is_no_later(entry: Entry, time: Int, interface: Int) -> Bool {
-  entry.1.time < time or (entry.1.time == time and entry.0 <= interface)
+  entry.decision.time < time or (entry.decision.time == time and entry.interface <= interface)
 }
 
 pub spec fn decisions_on(schedule: [Entry], interface: Int) -> [Decision] {
-  schedule.filter(entry => entry.0 == interface).map(entry => entry.1)
+  schedule.filter(entry => entry.interface == interface).map(entry => entry.decision)
 }
 
 pub spec fn events_on(events: [Event], interface: Int) -> [Event] {
@@ -32,8 +30,8 @@ pub spec fn events_on(events: [Event], interface: Int) -> [Event] {
 
 pub spec fn send_times(schedule: [Entry], interface: Int) -> [Millis] {
   schedule
-    .filter(entry => entry.0 == interface and entry.1.outcome is :sent)
-    .map(entry => entry.1.time)
+    .filter(entry => entry.interface == interface and entry.decision.outcome is :sent)
+    .map(entry => entry.decision.time)
 }
 
 // Any run of sends is at most one bucketful, plus one for each refill time that it spans.
@@ -57,7 +55,7 @@ pub spec fn uses_all(rate: Rate, times: [Millis], now: Int) -> Bool {
 
 // When the entry's copy was ready, or would have been.
 pub spec fn ready_at(entry: Entry, events: [Event], own_delays: [Millis?], default_ms: Int) -> Int {
-  (interface, decision) = entry
+  Entry { interface, decision } = entry
   delay_ms = match own_delays.get(Int(decision.answer)) {
     some(some(own)) => own
     else => default_ms
@@ -122,14 +120,14 @@ pub spec fn last_heard(events: [Event], interface: Int, answer: [u8], now: Int) 
 
 // Another host gave the entry's answer while its copy waited, or in the window before its query.
 spec fn suppresses(event: Event, entry: Entry, answers: [List<u8>], window_ms: Int) -> Bool {
-  (interface, decision) = entry
+  Entry { interface, decision } = entry
   answers.get(Int(decision.answer)) is some(answer)
     and is_hearing(event, interface, answer)
     and decision.asked_at - window_ms <= event.time <= decision.time
 }
 
 pub spec fn is_no_echo(entry: Entry, events: [Event], answers: [List<u8>], window_ms: Int) -> Bool {
-  if entry.1.outcome is :sent {
+  if entry.decision.outcome is :sent {
     every event in events { not suppresses(event, entry, answers, window_ms) }
   }
 }
@@ -140,8 +138,8 @@ pub spec fn is_fair_cancel(
   answers: [List<u8>],
   window_ms: Int,
 ) -> Bool {
-  if entry.1.outcome is :canceled(heard_at) {
-    entry.1.time - heard_at <= window_ms and any event in events {
+  if entry.decision.outcome is :canceled(heard_at) {
+    entry.decision.time - heard_at <= window_ms and any event in events {
       event.time == heard_at and suppresses(event, entry, answers, window_ms)
     }
   }
@@ -154,10 +152,10 @@ pub spec fn is_prompt_cancel(
   answers: [List<u8>],
   window_ms: Int,
 ) -> Bool {
-  if entry.1.outcome is :canceled(heard_at) {
+  if entry.decision.outcome is :canceled(heard_at) {
     every event in events {
       if suppresses(event, entry, answers, window_ms) {
-        entry.1.time == max(entry.1.asked_at, event.time) and event.time <= heard_at
+        entry.decision.time == max(entry.decision.asked_at, event.time) and event.time <= heard_at
       }
     }
   }
@@ -168,7 +166,7 @@ pub spec fn asks_for(event: Event, interface: Int, answer: AnswerId) -> Bool {
 }
 
 pub spec fn was_asked_for(entry: Entry, events: [Event]) -> Bool {
-  (interface, decision) = entry
+  Entry { interface, decision } = entry
   decision.asked_at <= decision.time and any event in events {
     event.time == decision.asked_at and asks_for(event, interface, decision.answer)
   }
@@ -179,9 +177,9 @@ pub spec fn is_served(event: Event, schedule: [Entry]) -> Bool {
   if event.message is :query(ours) | :up(ours) {
     every answer in ours {
       any entry in schedule {
-        entry.0 == event.interface
-          and entry.1.answer == answer
-          and entry.1.asked_at <= event.time <= entry.1.time
+        entry.interface == event.interface
+          and entry.decision.answer == answer
+          and entry.decision.asked_at <= event.time <= entry.decision.time
       }
     }
   }

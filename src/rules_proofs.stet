@@ -3,8 +3,8 @@ part of rules
 
 // Each interface's decisions can be listed together in only one order.
 pub proof fn one_way_to_merge(a: [Entry], b: [Entry], interface_count: Int) {
-  require is_listed_in_order(a), every entry in a { entry.0 < interface_count }
-  require is_listed_in_order(b), every entry in b { entry.0 < interface_count }
+  require is_listed_in_order(a), every entry in a { entry.interface < interface_count }
+  require is_listed_in_order(b), every entry in b { entry.interface < interface_count }
   require every interface in 0..interface_count {
     decisions_on(a, interface) == decisions_on(b, interface)
   }
@@ -13,17 +13,17 @@ pub proof fn one_way_to_merge(a: [Entry], b: [Entry], interface_count: Int) {
   claim a == b
 
   if a.last() is some(last) {
-    ends_with(a, last.0)
-    is_listed(b, last.0, last.1)
+    ends_with(a, last.interface)
+    is_listed(b, last.interface, last.decision)
   }
 
   if b.last() is some(last) {
-    ends_with(b, last.0)
-    is_listed(a, last.0, last.1)
+    ends_with(b, last.interface)
+    is_listed(a, last.interface, last.decision)
   }
 
   if a.size > 0 and b.size > 0 {
-    prove a[a.size - 1].0 == b[b.size - 1].0
+    prove a[a.size - 1].interface == b[b.size - 1].interface
     prove every interface in 0..interface_count {
       decisions_on(a[..a.size - 1], interface) == decisions_on(b[..b.size - 1], interface)
     } by {
@@ -41,12 +41,12 @@ proof fn ends_with(schedule: [Entry], interface: Int) {
   spec last = schedule[schedule.size - 1]
   spec earlier = decisions_on(schedule[..schedule.size - 1], interface)
   claim decisions_on(schedule, interface)
-    == if last.0 == interface { earlier + [last.1] } else { earlier }
+    == if last.interface == interface { earlier + [last.decision] } else { earlier }
 }
 
 pub proof fn is_listed(schedule: [Entry], interface: Int, decision: Decision) {
   claim decisions_on(schedule, interface).has(decision)
-    == any entry in schedule { entry.0 == interface and entry.1 == decision }
+    == any entry in schedule { entry.interface == interface and entry.decision == decision }
 }
 
 pub spec fn times_sent(decisions: [Decision]) -> [Millis] {

@@ -123,7 +123,7 @@ fn Scheduler.add_turn(edit self, interface: InterfaceId, was_due: Millis?) {
 
 fn Scheduler.take_turns(edit self, through: Int) {
   proved require @is_sound()
-  proved require every entry in @schedule { entry.1.time <= through }
+  proved require every entry in @schedule { entry.decision.time <= through }
   proved require every outbox in @outboxes { outbox.clock <= through + 1 }
   claim terminates
   claim @is_for_same_replay(old self) and @is_sound() and @has_reached(through + 1)
@@ -171,7 +171,7 @@ fn Scheduler.take_turn(edit self, turn: Turn) {
   claim @changes_only(turn.interface, old self) and @is_sound()
   claim @plan(turn.interface) == (old self).plan(turn.interface).after_turn(@settings.rate)
   claim @waiting_count() < (old self).waiting_count() and @turns.size <= old @turns.size
-  claim every entry in @schedule { entry.1.time <= turn.time }
+  claim every entry in @schedule { entry.decision.time <= turn.time }
 
   proof heap_root_is_minimum(@turns.items(), is_before)
   @decide(turn.interface, turn.time)
@@ -196,11 +196,11 @@ fn Scheduler.decide(edit self, interface: InterfaceId, time: Millis) {
 
   claim @outboxes[interface].clock == time
   claim @schedule.last() is some(entry)
-    and entry.0 == interface
-    and entry.1.time == time
+    and entry.interface == interface
+    and entry.decision.time == time
     and @schedule == old @schedule + [entry]
 
   decision = @outboxes[interface].take_turn(time)
-  @schedule.push((interface, decision))
+  @schedule.push(Entry { interface, decision })
   prove decisions_on(@schedule, interface) == decisions_on(old @schedule, interface) + [decision]
 }

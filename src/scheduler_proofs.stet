@@ -6,7 +6,7 @@ spec fn Scheduler.is_sound(self) -> Bool {
   has_each_turn(@turns.items(), @outboxes)
     and is_heap(@turns.items(), is_before)
     and is_listed_in_order(@schedule)
-    and (every entry in @schedule { entry.0 < @outboxes.size })
+    and (every entry in @schedule { entry.interface < @outboxes.size })
     and (every entry in @schedule {
       every turn in @turns.items() { is_no_later(entry, turn.time, turn.interface) }
     })
@@ -32,7 +32,7 @@ spec fn has_each_turn(turns: [Turn], outboxes: [Outbox]) -> Bool {
 
 // The turns before `now` have been taken, and no others.
 spec fn Scheduler.has_reached(self, now: Int) -> Bool {
-  (every entry in @schedule { entry.1.time < now })
+  (every entry in @schedule { entry.decision.time < now })
     and (every turn in @turns.items() { turn.time >= now })
     and every outbox in @outboxes { outbox.clock <= now }
 }

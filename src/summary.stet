@@ -3,7 +3,8 @@ part summary_proofs
 
 import ./bucket { Millis }
 import ./log { Event, InterfaceId, Log }
-import ./rules { Entry, is_hearing, is_listed_in_order }
+import ./rules { is_hearing, is_listed_in_order }
+import ./schedule { Entry }
 import ./services { AnswerId, Services }
 
 // `repeated` counts the sends after which another host gave the same answer within the window.
@@ -24,11 +25,11 @@ pub fn tallies(schedule: [Entry], log: Log, offered: Services, window_ms: Millis
 
   // Going backward through the schedule and the log together finds each send's next hearing.
   var hearings: Hearings = Map(), from = log.events.size
-  for done, (interface, decision) in reverse schedule {
+  for done, Entry { interface, decision } in reverse schedule {
     invariant all.size == log.interfaces.size and 0 <= from <= log.events.size
     invariant has_first_hearings(hearings, log.events, from, offered.answers)
     invariant every at in from..log.events.size {
-      every earlier in 0..done { schedule[earlier].1.time < log.events[at].time }
+      every earlier in 0..done { schedule[earlier].decision.time < log.events[at].time }
     }
 
     invariant every each, tally in all {
@@ -44,7 +45,7 @@ pub fn tallies(schedule: [Entry], log: Log, offered: Services, window_ms: Millis
       note_hearing(edit hearings, log.events[from], offered)
     }
 
-    prove is_repeated((interface, decision), log.events, offered.answers, window_ms)
+    prove is_repeated(Entry { interface, decision }, log.events, offered.answers, window_ms)
       == (hearings.get((interface, decision.answer)) is some(first)
         and first - decision.time <= window_ms)
 

@@ -11,14 +11,15 @@ spec fn Tally.describes(
   window_ms: Int,
 ) -> Bool {
   @sent == schedule.count(entry => is_send_on(entry, interface))
-    and @canceled
-      == schedule.count(entry => entry.0 == interface and entry.1.outcome is :canceled(_))
+    and @canceled == schedule.count(
+      entry => entry.interface == interface and entry.decision.outcome is :canceled(_)
+    )
     and @repeated == count_repeated(schedule, interface, events, answers, window_ms)
     and is_longest_wait(@longest_wait, schedule, interface)
 }
 
 spec fn is_send_on(entry: Entry, interface: Int) -> Bool {
-  entry.0 == interface and entry.1.outcome is :sent
+  entry.interface == interface and entry.decision.outcome is :sent
 }
 
 spec fn count_repeated(
@@ -35,7 +36,7 @@ spec fn count_repeated(
 
 // The identical answer was heard on the entry's interface after it, and at most one window later.
 spec fn is_repeated(entry: Entry, events: [Event], answers: [List<u8>], window_ms: Int) -> Bool {
-  (interface, decision) = entry
+  Entry { interface, decision } = entry
   answers.get(Int(decision.answer)) is some(answer) and any event in events {
     is_hearing(event, interface, answer) and decision.time < event.time <= decision.time + window_ms
   }
@@ -44,10 +45,10 @@ spec fn is_repeated(entry: Entry, events: [Event], answers: [List<u8>], window_m
 spec fn is_longest_wait(wait: Int, schedule: [Entry], interface: Int) -> Bool {
   wait >= 0
     and (every entry in schedule {
-      if is_send_on(entry, interface) { entry.1.time - entry.1.asked_at <= wait }
+      if is_send_on(entry, interface) { entry.decision.time - entry.decision.asked_at <= wait }
     })
     and (wait == 0 or any entry in schedule {
-      is_send_on(entry, interface) and entry.1.time - entry.1.asked_at == wait
+      is_send_on(entry, interface) and entry.decision.time - entry.decision.asked_at == wait
     })
 }
 

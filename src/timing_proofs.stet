@@ -184,9 +184,9 @@ pub proof fn decision_is_on_time(given: Given, entry: Entry) {
   spec ready = rules.ready_at(entry, given.events, given.own_delays, given.delay_ms)
 
   require is_in_order(given.events), ups_ask_for_all(given.events)
-  require entry.0 == given.interface, decided.has(entry.1)
+  require entry.interface == given.interface, decided.has(entry.decision)
 
-  claim rules.is_on_time(entry.1, ready, given.rate, times_sent(decided))
+  claim rules.is_on_time(entry.decision, ready, given.rate, times_sent(decided))
 
   count = given.events.size
   events_are_on_time(given, count)
