@@ -4,7 +4,7 @@ part replay_proofs, scheduler, scheduler_proofs
 import ./bucket { Millis, Rate }
 import ./hash_table { HashTable, SecretKey }
 import ./log { Event, InterfaceId, Log }
-import ./outbox { OutOfTime, Outbox }
+import ./outbox { Decision, OutOfTime, Outbox }
 import ./plan { Given, Plan }
 import ./rules { decisions_on, is_listed_in_order, is_no_later, keeps_to, send_times }
 import ./schedule { Entry, Schedule }

@@ -1,6 +1,8 @@
 // Takes the turns of all the interfaces in order of time, and adds each decision to the schedule.
+// An interface has a turn whenever its outbox is due to send or cancel a copy.
 part of replay
 
+// Without these, a log with one or two interfaces could have its turns renewed every few lines.
 const max_spare_turns = 8
 
 data Turn { time: Millis, interface: InterfaceId }
@@ -17,8 +19,8 @@ type Scheduler {
   schedule: Schedule = [],
 }
 
-// Queues a copy of each answer, unless one is already waiting, which then serves this query too.
-// The set has taken in the first `seen` events.
+// For a query or an `up`, queues a copy of each answer that it asks for. A copy that's already
+// waiting serves this line too. The set has taken in the first `seen` events.
 fn Scheduler.queue_all(
   edit self,
   interface: InterfaceId,
@@ -35,44 +37,50 @@ fn Scheduler.queue_all(
   claim @plan(interface)
     == (old self).plan(interface).after_query(ours, now, @given(interface), seen)
 
-  was_due = @outboxes[interface].next_turn()
-  for done, answer in ours {
-    invariant @changes_only(interface, old self)
-    invariant @is_awaiting_turn(interface, now, old self)
-    invariant @plan(interface)
-      == (old self).plan(interface).after_query(ours[..done], now, @given(interface), seen)
+  spec given = @given(interface)
+  spec start = @plan(interface)
+  spec bucket = @outboxes[interface].bucket
+  events_seen: ProofOnly<List<Event>> = proof_only(@log.events[..seen])
 
-    if @outboxes[interface].has(answer) { continue }
-    heard_at = @recent_hearing(interface, answer, now, set, seen)
-    delay_ms = @offered.delays[Int(answer)] else @settings.delay_ms
-    @outboxes[interface].add(answer, now, delay_ms, heard_at)
-  }
+  offered = @offered
+  settings = @settings
+  @change_outbox(interface, (edit outbox) => {
+    for done, answer in ours {
+      invariant identical(outbox.bucket, bucket) and is_due_from(outbox, now)
+      invariant plan_of(outbox, start.decided) == start.after_query(ours[..done], now, given, seen)
 
-  @add_turn(interface, was_due)
+      if outbox.has(answer) { continue }
+      bytes = offered.answers[answer]
+      heard_at = recent_hearing(set, interface, bytes, now, settings.window_ms, events_seen)
+      delay_ms = offered.delays[Int(answer)] else settings.delay_ms
+      outbox.add(answer, now, delay_ms, heard_at)
+    }
+  })
 }
 
 // Returns when the answer was last heard on the interface, if that's within the window.
-fn Scheduler.recent_hearing(
-  self,
-  interface: InterfaceId,
-  answer: AnswerId,
-  now: Millis,
+fn recent_hearing(
   set: any SuppressionSet,
-  seen: ProofOnly<Int>,
+  interface: InterfaceId,
+  answer: [u8],
+  now: Millis,
+  window_ms: Millis,
+  events_seen: ProofOnly<List<Event>>,
 ) -> Millis? {
-  proved require 0 <= seen <= @log.events.size
-  proved require set.window() == @settings.window_ms
-    and is_up_to_date(set, @log.events[..seen], now)
-  claim result == @given(interface).recent_hearing(answer, now, seen)
-
-  bytes = @offered.answers[answer]
-  spec truth = rules.last_heard(@log.events[..seen], interface, bytes, now)
-  prove if truth is some(time) and now - time <= @settings.window_ms {
-    set.holds(Heard { interface, answer: bytes, time })
+  proved require set.window() == window_ms and is_up_to_date(set, events_seen, now)
+  spec truth = rules.last_heard(events_seen, interface, answer, now)
+  claim if truth is some(time) and now - time <= window_ms {
+    result == time
+  } else {
+    result is none
   }
 
-  heard_at = try set.last_heard(interface, bytes)
-  if is_recent(heard_at, now, @settings.window_ms) { heard_at } else { none }
+  prove if truth is some(time) and now - time <= window_ms {
+    set.holds(Heard { interface, answer, time })
+  }
+
+  heard_at = try set.last_heard(interface, answer)
+  if is_recent(heard_at, now, window_ms) { heard_at } else { none }
 }
 
 // If a copy of this answer is waiting on the interface, it's now due to be canceled.
@@ -81,18 +89,9 @@ fn Scheduler.hear(edit self, interface: InterfaceId, heard: [u8], now: Millis) {
   claim @changes_only(interface, old self) and @is_sound() and @has_reached(now)
   claim @plan(interface) == (old self).plan(interface).after_hearing(heard, now, @given(interface))
 
-  edit outbox = @outboxes[interface]
-  if not outbox.is_empty() and @offered.id_of(heard) is some(answer) and outbox.has(answer) {
-    was_due = outbox.next_turn()
-    outbox.hear(answer, now)
-    prove @is_awaiting_turn(interface, now, old self)
-    @add_turn(interface, was_due)
-
-    // These steps keep the proof quick.
-    prove every turn in (old @turns).items() { @turns.items().has(turn) }
-    prove every turn in @turns.items() { turn.time >= now and turn.interface < @outboxes.size }
-    prove has_each_turn(@turns.items(), @outboxes)
-    prove @keeps_buckets()
+  if @outboxes[interface].is_empty() { return }
+  if @offered.id_of(heard) is some(answer) and @outboxes[interface].has(answer) {
+    @change_outbox(interface, (edit outbox) => outbox.hear(answer, now))
   }
 }
 
@@ -102,25 +101,22 @@ fn Scheduler.hurry(edit self, interface: InterfaceId, now: Millis) {
   claim @changes_only(interface, old self) and @is_sound() and @has_reached(now)
   claim @plan(interface) == (old self).plan(interface).hurried(now)
 
-  was_due = @outboxes[interface].next_turn()
-  @outboxes[interface].hurry(now)
-  prove @is_awaiting_turn(interface, now, old self)
-  @add_turn(interface, was_due)
-
-  // These steps keep the proof quick.
-  prove every turn in (old @turns).items() { @turns.items().has(turn) }
-  prove every turn in @turns.items() { turn.time >= now and turn.interface < @outboxes.size }
-  prove has_each_turn(@turns.items(), @outboxes)
-  prove @keeps_buckets()
+  @change_outbox(interface, (edit outbox) => outbox.hurry(now))
 }
 
-// Gives the interface a new turn, unless the one that it has is still at the right time.
-fn Scheduler.add_turn(edit self, interface: InterfaceId, was_due: Millis?) {
-  if @outboxes[interface].next_turn() is some(time) and was_due != time {
+// A line of the log changes an outbox only through here, since that can move its turn. The outbox
+// gets a new turn, unless the one that it has is still at the right time.
+inline fn Scheduler.change_outbox(edit self, interface: InterfaceId, change: fn(edit Outbox)) {
+  edit outbox = @outboxes[interface]
+  was_due = outbox.next_turn()
+  change(edit outbox)
+  if outbox.next_turn() is some(time) and was_due != time {
     @turns.push(Turn { time, interface }, is_before)
   }
 }
 
+// Takes every turn up to the end of millisecond `through`, by time and then by interface. Each one
+// sends or cancels a copy, unless it's an old turn whose outbox is now due at another time.
 fn Scheduler.take_turns(edit self, through: Int) {
   proved require @is_sound()
   proved require every entry in @schedule { entry.decision.time <= through }
@@ -144,6 +140,8 @@ fn Scheduler.take_turns(edit self, through: Int) {
     if @outboxes[turn.interface].next_turn() == turn.time { @take_turn(turn) } else { @drop_turn() }
   }
 
+  // Renewing visits every outbox, and leaves each at most one turn. Waiting for twice that many
+  // spreads its cost over as many new turns as there are outboxes.
   if @turns.size > 2 * @outboxes.size + max_spare_turns { @renew_turns() }
 }
 

@@ -37,20 +37,9 @@ spec fn Scheduler.has_reached(self, now: Int) -> Bool {
     and every outbox in @outboxes { outbox.clock <= now }
 }
 
-// Only the interface's queue has changed, and it isn't due before `now`.
-spec fn Scheduler.is_awaiting_turn(self, interface: Int, now: Int, before: Scheduler) -> Bool {
-  @turns == before.turns
-    and @schedule == before.schedule
-    and @outboxes.size == before.outboxes.size
-    and every each, outbox in @outboxes {
-      if each == interface {
-        identical(outbox.bucket, before.outboxes[each].bucket)
-          and outbox.clock <= now
-          and (not outbox.has_turn() or outbox.due_at() >= now)
-      } else {
-        identical(outbox, before.outboxes[each])
-      }
-    }
+// The outbox hasn't got past `now`, and isn't due before it.
+spec fn is_due_from(outbox: Outbox, now: Int) -> Bool {
+  outbox.clock <= now and (not outbox.has_turn() or outbox.due_at() >= now)
 }
 
 spec fn Scheduler.is_for_same_replay(self, other: Scheduler) -> Bool {
@@ -67,12 +56,11 @@ spec fn Scheduler.given(self, interface: Int) -> Given {
 // How far an interface has got with its plan.
 spec fn Scheduler.plan(self, interface: Int) -> Plan {
   outbox = @outboxes.get(interface) else return Plan {}
-  Plan {
-    full_at: outbox.bucket.full_at(),
-    clock: outbox.clock,
-    waiting: outbox.waiting(),
-    decided: decisions_on(@schedule, interface),
-  }
+  plan_of(outbox, decisions_on(@schedule, interface))
+}
+
+spec fn plan_of(outbox: Outbox, decided: [Decision]) -> Plan {
+  Plan { full_at: outbox.bucket.full_at(), clock: outbox.clock, waiting: outbox.waiting(), decided }
 }
 
 spec fn Scheduler.changes_only(self, interface: Int, before: Scheduler) -> Bool {
