@@ -9,11 +9,13 @@ import system
 import ./bucket { Millis, Positive, Rate }
 import ./compare
 import ./hash_table
-import ./lines
+import ./lines { BadLine }
 import ./log { Log }
 import ./outbox { OutOfTime }
 import ./replay { Design, Settings }
 import ./report
+import ./rules { is_listed_in_order }
+import ./schedule { Schedule }
 import ./services { Services }
 import ./summary
 
@@ -32,16 +34,16 @@ data Options {
 }
 
 type Command =
-  | replay(services: cli.File, log: cli.FileOrDash, Replay)   // list what's sent or canceled
-  | summary(services: cli.File, log: cli.FileOrDash, Replay)  // sum that up for each interface
-  | compare(services: cli.File, log: cli.FileOrDash)          // time both suppression sets
+  | replay(services: cli.File, log: cli.FileOrDash, SetOption)   // list what's sent or canceled
+  | summary(services: cli.File, log: cli.FileOrDash, SetOption)  // sum that up for each interface
+  | compare(services: cli.File, log: cli.FileOrDash)             // time both suppression sets
 
-data Replay {
+data SetOption {
   set: Design = :hash,  // the suppression set's design
 }
 
 Options is cli.Cli { command as "COMMAND" }
-Replay is cli.Cli { set as "--set" }
+SetOption is cli.Cli { set as "--set" }
 
 // Each holds the message for the user.
 type Failure = bad_input(LogLine) | read_failed(LogLine) | write_failed(LogLine)
@@ -58,18 +60,12 @@ fn run(options: Options) {
       (services, log)
   }
 
-  services_bytes = read_all(services_file.path())
-  offered = Services.parse(services_bytes) catch e {
-    fail Failure.bad_input("{services_file}: {e}")
-  }
+  services_input = Input.read("{services_file}", services_file.path())
+  offered = services_input.parse(bytes => Services.parse(bytes))
+  log_input = Input.read("{log_file}", log_file.path())
+  log = log_input.parse(bytes => Log.parse(bytes, offered))
 
-  warn_if_cut_off("{services_file}", services_bytes)
-
-  log_bytes = read_all(log_file.path())
-  log = Log.parse(log_bytes, offered) catch e { fail Failure.bad_input("{log_file}: {e}") }
-  warn_if_cut_off("{log_file}", log_bytes)
-
-  print_result(options.command, log, offered, settings) catch e {
+  run_subcommand(options.command, log, offered, settings) catch e {
     match e {
       OutOfTime(late) => fail Failure.bad_input("{late}")
       io.Error(lost) => fail Failure.write_failed("the output is incomplete: {lost}")
@@ -77,19 +73,27 @@ fn run(options: Options) {
   }
 }
 
+// One of the two files, and what messages call it.
+type Input { name: LogLine, bytes: List<u8> }
+
 // Reads standard input if there's no path.
-fn read_all(path: Path?) -> List<u8> {
-  io.reader_or_stdin(path).read_all() catch e { fail Failure.read_failed("{e}") }
+fn Input.read(take name: LogLine, path: Path?) -> Input {
+  bytes = io.reader_or_stdin(path).read_all() catch e { fail Failure.read_failed("{e}") }
+  Input { name, bytes }
 }
 
-// It's only a warning, since some editors leave out the last line end.
-fn warn_if_cut_off(file: LogLine, input: [u8]) {
-  if lines.unended_line(input) is some(number) {
-    system.Log.line("suppressor: {file}: line {number}: no line end, so the file may be cut off")
+// Returns what `parser` makes of the file. A missing last line end only gets a warning, since some
+// editors leave it out.
+fn Input.parse<T>(self, parser: fn([u8]) -> T fails BadLine) -> T {
+  parsed = parser(@bytes) catch e { fail Failure.bad_input("{@name}: {e}") }
+  if lines.unended_line(@bytes) is some(number) {
+    system.Log.line("suppressor: {@name}: line {number}: no line end, so the file may be cut off")
   }
+
+  parsed
 }
 
-fn print_result(command: Command, log: Log, offered: Services, settings: Settings) {
+fn run_subcommand(command: Command, log: Log, offered: Services, settings: Settings) {
   claim before replay.run(_, _, _, design, _) {
     if command is :replay(_, _, chosen) | :summary(_, _, chosen) { design == chosen.set }
   }
@@ -113,19 +117,32 @@ fn print_result(command: Command, log: Log, offered: Services, settings: Setting
 
   key = hash_table.random_key()
   match command {
-    :replay(_, _, chosen) => {
+    :replay(_, _, chosen) | :summary(_, _, chosen) => {
       schedule = replay.run(log, offered, settings, chosen.set, key)
-      io.with_stdout(write => report.each_line(schedule, log, offered, write))
-      io.print_error(report.totals(schedule))
-    }
-    :summary(_, _, chosen) => {
-      schedule = replay.run(log, offered, settings, chosen.set, key)
-      tallies = summary.tallies(schedule, log, offered, settings.window_ms)
-      io.with_stdout(write => report.each_tally(tallies, log, write))
-      io.print_error(report.totals(schedule))
+      print_schedule(command, schedule, log, offered, settings.window_ms)
     }
     :compare(_, _) => io.write_stdout(compare.run(log, offered, settings, key))
   }
+}
+
+// `summary` prints a line for each interface, and `replay` one for each decision.
+fn print_schedule(
+  command: Command,
+  schedule: Schedule,
+  log: Log,
+  offered: Services,
+  window_ms: Millis,
+) {
+  proved require is_listed_in_order(schedule)
+
+  if command is :summary(_, _, _) {
+    tallies = summary.tallies(schedule, log, offered, window_ms)
+    io.with_stdout(write => report.each_tally(tallies, log, write))
+  } else {
+    io.with_stdout(write => report.each_line(schedule, log, offered, write))
+  }
+
+  io.print_error(report.totals(schedule))
 }
 
 fn main() -> u8 {
