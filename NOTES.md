@@ -44,16 +44,11 @@ The files:
 - Times are from 0 to 2^63 - 1. A log whose times go backward is refused, since sorting it could
   hide a clock that was reset.
 - A mistyped line, such as `0 eth0 UP` or `0 up`, is refused with a message that gives all three
-  forms.
+  forms. A line with several mistakes is refused for just one, in the order that src/log.stet and
+  src/damage.stet give.
 - An answer that's listed twice in the services file is offered once. The later line is refused if
   the two give different delays, or only one gives a delay. `delay 5` and `delay 05` are the same.
 - A file may begin with a UTF-8 byte-order mark. A comment, or any line of the services file, is
   refused if it has a later mark or a CR inside it. What other hosts sent may have marks.
 - A file's warning comes as soon as that file is accepted, even if the run then fails. So the
   services file's comes first. A last line counts even if it's a comment, or only spaces or a mark.
-
-Size:
-- It's sized for several interfaces. Each one takes at least a byte for each of our answers, so
-  50,000 of both take 2.4 GB before any copy waits.
-- A query takes time for all of its service's answers, even those that are waiting, and an `up` for
-  all of ours.
