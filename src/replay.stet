@@ -177,6 +177,8 @@ fn run_with(
   spec var now = 0
   for done, Event { time, interface, message } in log.events {
     invariant now == if done == 0 { 0 } else { log.events[done - 1].time }
+
+    // The scheduler has caught up with the last event, and each interface is on its plan.
     invariant scheduler.is_for_same_replay(start)
       and scheduler.is_sound()
       and scheduler.has_reached(now)

@@ -24,6 +24,8 @@ pub proof fn one_way_to_merge(a: [Entry], b: [Entry], interface_count: Int) {
 
   if a.size > 0 and b.size > 0 {
     prove a[a.size - 1].interface == b[b.size - 1].interface
+
+    // Both end in the same entry, so they still agree without it.
     prove every interface in 0..interface_count {
       decisions_on(a[..a.size - 1], interface) == decisions_on(b[..b.size - 1], interface)
     } by {
